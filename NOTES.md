@@ -1,0 +1,16 @@
+# Notes
+
+## Open questions
+SPEC.md invents a machine and gives none of its numbers. These are the choices that saved programs depend on, so they're the ones to change early if they're wrong.
+- **How wide is a word?** 30 digits, which fill six bytes exactly and fit in two 32-bit masks. An address has 8 digits, so that one instruction holds all three targets of a branch.
+- **Which byte stands for which five digits?** The byte is their value plus 121, so 243 to 255 are the ones that are rejected. The lowest group of a word comes first.
+- **What does an instruction cost?** One cycle, or two if it reaches memory, or four if it multiplies.
+
+## Rules that must always hold
+1. Negating any word is exact, and never overflows.
+2. A right shift gives the nearest integer to the divided value.
+3. A three-way branch follows the highest nonzero digit.
+4. A byte that encodes no group of digits is rejected on loading, and a rejected program leaves the machine as it was. What I pack is what gets loaded.
+5. Adding and multiplying lose nothing: what doesn't fit in the word is in the carry digit or the high word.
+6. The machine runs what's in its memory now, and gives the same registers, carry and cycle count whether I step it or run it.
+7. No program can crash or hang the program that's running it.
