@@ -1,0 +1,117 @@
+// A word of 30 balanced ternary digits, held as two bit masks.
+
+import arrays
+
+pub const word_size = 30
+pub const max_value = 102_945_566_047_324  // (3^30 - 1) / 2, in which every digit is one.
+
+const all_digits: u32 = (1 << word_size) - 1
+
+pub type Digit = Int where -1 <= it <= 1
+pub type Value = Int where -max_value <= it <= max_value
+
+// Bit i of `plus` is set if the digit that's worth 3^i is one, and bit i of `minus` if it's minus
+// one.
+pub type Word { pub readonly plus: u32, pub readonly minus: u32 }
+  claim @plus & @minus == 0 and @plus <= all_digits and @minus <= all_digits
+
+Word is Equal
+
+pub fn Word.zero() -> Word { Word { plus: 0, minus: 0 } }
+
+// Returns none if the masks overlap, or have a bit beyond the word's digits.
+pub fn Word.from_masks(plus: u32, minus: u32) -> Word? {
+  if plus & minus != 0 or plus > all_digits or minus > all_digits { return none }
+  Word { plus, minus }
+}
+
+// The word for a number that's known to fit. `Word(5)` is short for this.
+pub fn Word.new(value: Value) -> Word {
+  // Adding one to every digit gives an ordinary base-three number, which division can take apart.
+  var rest = u64(value + max_value), plus = u32(0), minus = u32(0)
+  for group in 0..groups_per_word {
+    digits = group_digits[rest % group_count]
+    plus |= digits.plus <<% (group * group_size)
+    minus |= digits.minus <<% (group * group_size)
+    rest /= group_count
+  }
+
+  Word { plus, minus }
+}
+
+// Returns none if the number doesn't fit in a word.
+pub fn Word.of(number: Int) -> Word? { Word(try Value.of(number)) }
+
+pub fn Word.to_int(self) -> Int { mask_value(@plus) - mask_value(@minus) }
+
+// Returns the digit that's worth 3^position.
+pub fn Word.digit(self, position: Int) -> Digit {
+  require 0 <= position < word_size
+
+  Int((@plus >> position) & 1) - Int((@minus >> position) & 1)
+}
+
+pub fn Word.negate(self) -> Word { Word { plus: @minus, minus: @plus } }
+
+// Returns the highest nonzero digit, or 0 if there's none. That digit is in the larger mask.
+pub fn Word.sign(self) -> Digit { Int(@plus > @minus) - Int(@plus < @minus) }
+
+// A word prints as its digits, highest first and without leading zeros, so 5 is "+--".
+Word is Shown {
+  fn text(self) -> Text {
+    var text = ""
+    for position in reverse 0..word_size {
+      digit = @digit(position)
+      if digit == 0 and text.is_empty() and position > 0 { continue }
+      text.push(if digit < 0 { '-' } else if digit > 0 { '+' } else { '0' })
+    }
+
+    text
+  }
+}
+
+// Reads what a word prints as. Returns none unless the text is 1 to 30 of "-", "0" and "+".
+pub fn Word.parse(text: Str) -> Word? {
+  if text.is_empty() or text.size > word_size { return none }
+  var plus = u32(0), minus = u32(0)
+  for symbol in text.bytes {
+    if symbol is not '-' | '0' | '+' { return none }
+    plus = (plus <<% 1) | u32(Int(symbol == '+'))
+    minus = (minus <<% 1) | u32(Int(symbol == '-'))
+  }
+
+  Word.from_masks(plus, minus)
+}
+
+// Numbers are converted five digits at a time. A group's number is its value plus 121.
+const group_size = 5
+const group_count = 243
+const groups_per_word = word_size / group_size
+const group_digits: [Word; group_count] = arrays.filled_by(number => digits_of_group(number))
+
+fn digits_of_group(number: Int) -> Word {
+  var rest = number, plus = u32(0), minus = u32(0)
+  for position in 0..group_size {
+    if rest % 3 == 2 { plus |= 1 << position }
+    if rest % 3 == 0 { minus |= 1 << position }
+    rest /= 3
+  }
+
+  Word { plus, minus }
+}
+
+// Adds up 3^i for each bit i of a mask, ten bits at a time.
+fn mask_value(mask: u32) -> Int {
+  low = Int(ten_bit_values[mask & 1023])
+  middle = Int(ten_bit_values[(mask >> 10) & 1023])
+  high = Int(ten_bit_values[(mask >> 20) & 1023])
+  low + middle * 59_049 + high * (59_049 * 59_049)
+}
+
+const ten_bit_values: [u16; 1024] = arrays.filled_by(bits => ten_bit_value(bits))
+
+fn ten_bit_value(bits: Int) -> u16 {
+  var value = 0
+  for position in reverse 0..10 { value = 3 * value + ((bits >> position) & 1) }
+  u16(value)
+}

@@ -1,0 +1,57 @@
+import ./plain { Digits, digits_of, edges, largest, value_of, word_of }
+
+test "five is nine, less three, less one" {
+  expect Word(5).plus == 0b100 and Word(5).minus == 0b011
+  expect "{Word(5)} {Word(-5)} {Word(9)} {Word.zero()}" == "+-- -++ +00 0"
+}
+
+test "a word is the sum of its digits" (digits: Digits) {
+  word = word_of(digits)
+  expect word.to_int() == value_of(digits)
+  expect Word(value_of(digits)) == word
+  for position, digit in digits { expect word.digit(position) == digit }
+}
+
+test "every entry of the conversion tables, in every place" {
+  for place in 0..6 {
+    for group in -121..=121 {
+      value = group * 243.pow(place)
+      expect Word(value) == word_of(digits_of(value))
+    }
+  }
+
+  for shift in [0, 10, 20] {
+    for bits in 0..1024 {
+      word = Word { plus: u32(bits << shift), minus: 0 }
+      expect word.to_int() == value_of(List.filled_by(30, position => word.digit(position)))
+    }
+  }
+}
+
+test "only numbers and masks that fit make a word" {
+  expect Word.of(largest) == word_of([1; 30]) and Word.of(-largest) == word_of([-1; 30])
+  expect Word.of(each(largest + 1, -largest - 1, Int.max_value(), Int.min_value())) is none
+  expect Word.from_masks(0b110, 0b011) is none
+  expect Word.from_masks(1 << 30, 0) is none and Word.from_masks(0, 1 << 30) is none
+}
+
+test "negation is exact at every edge, even the ends of the range" {
+  for value in edges() { expect Word(value).negate().to_int() == -value }
+}
+
+test "the sign is the highest nonzero digit" (digits: Digits) {
+  expect word_of(digits).sign() == (digits.last_where(digit => digit != 0) else 0)
+}
+
+test "the highest digit outweighs all the others" {
+  for value in edges() { expect Word(value).sign() == value.sign() }
+}
+
+test "a word reads back from its text" (digits: Digits) {
+  expect Word.parse("{word_of(digits)}") == word_of(digits)
+}
+
+test "text that isn't a word is refused" {
+  expect Word.parse("00+-") == Word(2) and Word.parse("-".repeat(30)) == Word(-largest)
+  for text in ["", "1", "+ -", "−", "+".repeat(31)] { expect Word.parse(text) is none }
+}
