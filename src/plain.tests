@@ -46,3 +46,13 @@ pub fn edges() -> List<Int> {
 
   values
 }
+
+pub const modulus = 205_891_132_094_649  // 3^30
+
+// Splits a number into what fits in a word, and how many times 3^30 is left over.
+pub fn split(number: i128) -> (Int, Int) {
+  var high = number / modulus
+  if number - high * modulus > largest { high += 1 }
+  if number - high * modulus < -largest { high -= 1 }
+  (Int(number - high * modulus), Int(high))
+}

@@ -1,6 +1,7 @@
 // A word of 30 balanced ternary digits, held as two bit masks.
 
 import arrays
+import ./wide { Wide }
 
 pub const word_size = 30
 pub const max_value = 102_945_566_047_324  // (3^30 - 1) / 2, in which every digit is one.
@@ -55,6 +56,33 @@ pub fn Word.negate(self) -> Word { Word { plus: @minus, minus: @plus } }
 
 // Returns the highest nonzero digit, or 0 if there's none. That digit is in the larger mask.
 pub fn Word.sign(self) -> Digit { Int(@plus > @minus) - Int(@plus < @minus) }
+
+// Returns the sign of the exact difference, even where that wouldn't fit in a word.
+pub fn Word.compare(self, other: Word) -> Digit {
+  higher = (@plus & ~other.plus) | (other.minus & ~@minus)
+  lower = (other.plus & ~@plus) | (@minus & ~other.minus)
+  Int(higher > lower) - Int(higher < lower)
+}
+
+// The exact sum is `word + carry * 3^30`.
+pub data Sum { word: Word, carry: Digit }
+
+pub fn Word.add(self, other: Word, carry: Digit = 0) -> Sum {
+  total = @widen().add(other.widen(), carry)
+  Sum { word: word_at(total, 0), carry: word_at(total, word_size).digit(0) }
+}
+
+pub fn Word.subtract(self, other: Word) -> Sum { @add(other.negate()) }
+
+fn Word.widen(self) -> Wide { Wide { plus: @plus, minus: @minus } }
+
+// Returns the 30 digits that begin at a position.
+inline fn word_at(wide: Wide, position: Int) -> Word {
+  Word {
+    plus: u32.wrap(wide.plus >> position) & all_digits,
+    minus: u32.wrap(wide.minus >> position) & all_digits,
+  }
+}
 
 // A word prints as its digits, highest first and without leading zeros, so 5 is "+--".
 Word is Shown {

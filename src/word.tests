@@ -1,4 +1,4 @@
-import ./plain { Digits, digits_of, edges, largest, value_of, word_of }
+import ./plain { Digits, digits_of, edges, largest, split, value_of, word_of }
 
 test "five is nine, less three, less one" {
   expect Word(5).plus == 0b100 and Word(5).minus == 0b011
@@ -54,4 +54,46 @@ test "a word reads back from its text" (digits: Digits) {
 test "text that isn't a word is refused" {
   expect Word.parse("00+-") == Word(2) and Word.parse("-".repeat(30)) == Word(-largest)
   for text in ["", "1", "+ -", "−", "+".repeat(31)] { expect Word.parse(text) is none }
+}
+
+fn expect_exact_sum(a: Int, b: Int, carry: Digit) {
+  sum = Word(a).add(Word(b), carry)
+  (low, high) = split(i128(a + b + carry))
+  expect sum.word == Word(low) and sum.carry == high
+}
+
+test "a sum and its carry are exact" (a: Digits, b: Digits, carry: Digit) {
+  expect_exact_sum(value_of(a), value_of(b), carry)
+}
+
+test "every sum of four digits, at both ends of the word" {
+  for scale in [1, 3.pow(26)] {
+    for a in -40..=40 {
+      for b in -40..=40 {
+        for carry in -1..=1 { expect_exact_sum(a * scale, b * scale, carry) }
+      }
+    }
+  }
+}
+
+test "carries ripple any distance, in both signs" {
+  for a in edges() {
+    for b in [0, 1, -1, a, -a, largest, -largest] {
+      for carry in -1..=1 { expect_exact_sum(a, b, carry) }
+    }
+  }
+}
+
+test "subtraction carries as addition does" {
+  expect Word(5).subtract(Word(7)) == Sum { word: Word(-2), carry: 0 }
+  expect Word(-largest).subtract(Word(1)) == Sum { word: Word(largest), carry: -1 }
+}
+
+test "words compare as their values do" (a: Digits, b: Digits) {
+  expect word_of(a).compare(word_of(b)) == (value_of(a) - value_of(b)).sign()
+}
+
+test "a comparison is right where the difference would overflow" {
+  expect Word(largest).compare(Word(-1)) == 1 and Word(-largest).compare(Word(largest)) == -1
+  expect Word(largest).compare(Word(largest)) == 0
 }
