@@ -74,6 +74,44 @@ pub fn Word.add(self, other: Word, carry: Digit = 0) -> Sum {
 
 pub fn Word.subtract(self, other: Word) -> Sum { @add(other.negate()) }
 
+// Multiplies by 3^places, and loses the digits that leave the word.
+pub fn Word.shift_left(self, places: Int) -> Word {
+  require places >= 0
+
+  if places >= word_size { return Word.zero() }
+  Word { plus: (@plus <<% places) & all_digits, minus: (@minus <<% places) & all_digits }
+}
+
+// Returns the nearest integer to the value divided by 3^places. The digits that are dropped add up
+// to less than a half, so there's nothing to round, and never a tie.
+pub fn Word.shift_right(self, places: Int) -> Word {
+  require places >= 0
+
+  if places >= word_size { return Word.zero() }
+  Word { plus: @plus >> places, minus: @minus >> places }
+}
+
+// The lower of each pair of digits. If minus one is false and zero is unknown, this is "and".
+pub fn Word.min_digits(self, other: Word) -> Word {
+  Word { plus: @plus & other.plus, minus: @minus | other.minus }
+}
+
+// The higher of each pair of digits, which is "or".
+pub fn Word.max_digits(self, other: Word) -> Word {
+  Word { plus: @plus | other.plus, minus: @minus & other.minus }
+}
+
+// The sum of each pair of digits, with no carries, so one and one make minus one.
+pub fn Word.add_digits(self, other: Word) -> Word { word_at(@widen().add_digits(other.widen()), 0) }
+
+// The product of each pair of digits. As a mask, `other` keeps, clears or negates each digit.
+pub fn Word.multiply_digits(self, other: Word) -> Word {
+  Word {
+    plus: (@plus & other.plus) | (@minus & other.minus),
+    minus: (@plus & other.minus) | (@minus & other.plus),
+  }
+}
+
 fn Word.widen(self) -> Wide { Wide { plus: @plus, minus: @minus } }
 
 // Returns the 30 digits that begin at a position.

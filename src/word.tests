@@ -97,3 +97,45 @@ test "a comparison is right where the difference would overflow" {
   expect Word(largest).compare(Word(-1)) == 1 and Word(-largest).compare(Word(largest)) == -1
   expect Word(largest).compare(Word(largest)) == 0
 }
+
+test "a right shift gives the nearest integer" (digits: Digits) {
+  for places in 0..=32 {
+    shifted = word_of(digits).shift_right(places).to_int()
+    expect 2 * (value_of(digits) - shifted * 3.pow(places)).abs() < 3.pow(places)
+  }
+}
+
+test "a right shift rounds both ways, and treats both signs alike" {
+  expect [4, 5, -4, -5].map(n => Word(n).shift_right(1).to_int()) == [1, 2, -1, -2]
+  expect Word(largest).shift_right(29) == Word(1)
+  expect Word(-largest).shift_right(each(30, 32, 64, Int.max_value())) == Word.zero()
+}
+
+test "a left shift keeps the low digits of the product" (digits: Digits) {
+  for places in 0..=32 {
+    (low, _) = split(i128(value_of(digits)) * 3.pow(places))
+    expect word_of(digits).shift_left(places) == Word(low)
+  }
+
+  expect word_of(digits).shift_left(Int.max_value()) == Word.zero()
+}
+
+test "the logic tables, for all nine pairs of digits" {
+  a = Word.parse("+++000---") else never
+  b = Word.parse("+0-+0-+0-") else never
+  expect a.min_digits(b) == Word.parse("+0-00----")
+  expect a.max_digits(b) == Word.parse("++++00+0-")
+  expect a.add_digits(b) == Word.parse("-+0+0-0-+")
+  expect a.multiply_digits(b) == Word.parse("+0-000-0+")
+}
+
+test "logic treats each position by itself" (a: Digits, b: Digits) {
+  x = word_of(a)
+  y = word_of(b)
+  for i in 0..30 {
+    expect x.min_digits(y).digit(i) == min(a[i], b[i])
+    expect x.max_digits(y).digit(i) == max(a[i], b[i])
+    expect x.add_digits(y).digit(i) == (a[i] + b[i] + 1).floor_mod(3) - 1
+    expect x.multiply_digits(y).digit(i) == a[i] * b[i]
+  }
+}
