@@ -7,6 +7,7 @@ must only panic explicitly
 import ./src/word
 
 pub type Digit = word.Digit
+pub type Product = word.Product
 pub type Sum = word.Sum
 pub type Value = word.Value
 pub type Word = word.Word

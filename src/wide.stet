@@ -28,3 +28,26 @@ pub inline fn Wide.add(self, other: Wide, carry: Int = 0) -> Wide {
 
   columns.add_digits(Wide { plus: carries & ~borrows, minus: borrows & ~carries })
 }
+
+// Long multiplication, with one whole-word addition for each nonzero digit of the multiplier.
+pub fn Wide.multiply(self, multiplier: Wide) -> Wide {
+  var total = Wide { plus: 0, minus: 0 }, remaining = multiplier.plus | multiplier.minus
+  while remaining != 0 {
+    decreases remaining
+
+    // One of these is the lowest bit that remains, and the other is 0. Multiplying a mask by them
+    // shifts it and picks its sign without a branch, which random digits would make hard to
+    // predict.
+    lowest = remaining & (0 -% remaining)
+    if_plus = multiplier.plus & lowest
+    if_minus = multiplier.minus & lowest
+    total = total.add(Wide {
+      plus: (@plus *% if_plus) | (@minus *% if_minus),
+      minus: (@minus *% if_plus) | (@plus *% if_minus),
+    })
+
+    remaining &= remaining - 1
+  }
+
+  total
+}

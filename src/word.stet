@@ -74,6 +74,17 @@ pub fn Word.add(self, other: Word, carry: Digit = 0) -> Sum {
 
 pub fn Word.subtract(self, other: Word) -> Sum { @add(other.negate()) }
 
+// The exact product is `low + high * 3^30`.
+pub data Product { low: Word, high: Word }
+
+pub fn Word.multiply(self, other: Word) -> Product {
+  // Each nonzero digit of the multiplier takes an addition, so use the word that has fewer.
+  is_sparser = (@plus | @minus).count_ones() < (other.plus | other.minus).count_ones()
+  (dense, sparse) = if is_sparser { (other, self) } else { (self, other) }
+  total = dense.widen().multiply(sparse.widen())
+  Product { low: word_at(total, 0), high: word_at(total, word_size) }
+}
+
 // Multiplies by 3^places, and loses the digits that leave the word.
 pub fn Word.shift_left(self, places: Int) -> Word {
   require places >= 0

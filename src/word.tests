@@ -139,3 +139,22 @@ test "logic treats each position by itself" (a: Digits, b: Digits) {
     expect x.multiply_digits(y).digit(i) == a[i] * b[i]
   }
 }
+
+fn expect_exact_product(a: Int, b: Int) {
+  (low, high) = split(i128(a) * b)
+  expect Word(a).multiply(Word(b)) == Product { low: Word(low), high: Word(high) }
+}
+
+test "a product's two words are exact" (a: Digits, b: Digits) {
+  expect_exact_product(value_of(a), value_of(b))
+}
+
+test "products of small numbers, and at every edge" {
+  for a in -40..=40 {
+    for b in -40..=40 { expect_exact_product(a, b) }
+  }
+
+  for a in edges() {
+    for b in [0, 1, -1, 2, a, -a, largest, -largest] { expect_exact_product(a, b) }
+  }
+}
