@@ -4,9 +4,11 @@ pub module
 
 must only panic explicitly
 
+import ./src/packing
 import ./src/word
 
 pub type Digit = word.Digit
+pub type PackingError = packing.PackingError
 pub type Product = word.Product
 pub type Sum = word.Sum
 pub type Value = word.Value
@@ -17,3 +19,9 @@ pub const word_size = word.word_size
 
 // The largest value of a word. The smallest is its negative.
 pub const max_value = word.max_value
+
+// Packs words five digits to a byte, and so six bytes to a word.
+pub fn pack(words: [Word]) -> List<u8> { packing.pack(words) }
+
+// Undoes `pack`. It fails on a byte that encodes no digits, and on a word that's cut short.
+pub fn unpack(bytes: [u8]) -> List<Word> fails PackingError { packing.unpack(bytes) }

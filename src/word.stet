@@ -29,15 +29,13 @@ pub fn Word.from_masks(plus: u32, minus: u32) -> Word? {
 // The word for a number that's known to fit. `Word(5)` is short for this.
 pub fn Word.new(value: Value) -> Word {
   // Adding one to every digit gives an ordinary base-three number, which division can take apart.
-  var rest = u64(value + max_value), plus = u32(0), minus = u32(0)
+  var rest = u64(value + max_value), numbers = [u8(0); groups_per_word]
   for group in 0..groups_per_word {
-    digits = group_digits[rest % group_count]
-    plus |= digits.plus <<% (group * group_size)
-    minus |= digits.minus <<% (group * group_size)
+    numbers[group] = u8(rest % group_count)
     rest /= group_count
   }
 
-  Word { plus, minus }
+  Word.from_groups(numbers)
 }
 
 // Returns none if the number doesn't fit in a word.
@@ -160,10 +158,33 @@ pub fn Word.parse(text: Str) -> Word? {
   Word.from_masks(plus, minus)
 }
 
-// Numbers are converted five digits at a time. A group's number is its value plus 121.
+// Digits are converted and packed in groups of five. A group's number is its value plus 121.
 const group_size = 5
-const group_count = 243
-const groups_per_word = word_size / group_size
+pub const group_count = 243
+pub const groups_per_word = word_size / group_size
+
+// The numbers of a word's groups, lowest first.
+internal inline fn Word.groups(self) -> [u8; groups_per_word] {
+  arrays.filled_by(group => {
+    plus = (@plus >> (group * group_size)) & 0b11111
+    minus = (@minus >> (group * group_size)) & 0b11111
+    u8(Int(ten_bit_values[plus]) - ten_bit_values[minus] + group_count / 2)
+  })
+}
+
+internal inline fn Word.from_groups(numbers: [u8]) -> Word {
+  require numbers.size == groups_per_word, numbers.all(number => number < group_count)
+
+  var plus = u32(0), minus = u32(0)
+  for group in 0..groups_per_word {
+    digits = group_digits[numbers[group]]
+    plus |= digits.plus <<% (group * group_size)
+    minus |= digits.minus <<% (group * group_size)
+  }
+
+  Word { plus, minus }
+}
+
 const group_digits: [Word; group_count] = arrays.filled_by(number => digits_of_group(number))
 
 fn digits_of_group(number: Int) -> Word {
