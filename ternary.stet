@@ -4,6 +4,7 @@ pub module
 
 must only panic explicitly
 
+import ./src/instruction
 import ./src/packing
 import ./src/word
 
@@ -13,6 +14,12 @@ pub type Product = word.Product
 pub type Sum = word.Sum
 pub type Value = word.Value
 pub type Word = word.Word
+
+pub type Address = instruction.Address
+pub type Constant = instruction.Constant
+pub type Instruction = instruction.Instruction
+pub type Operand = instruction.Operand
+pub type Register = instruction.Register
 
 // How many digits a word has.
 pub const word_size = word.word_size
@@ -25,3 +32,6 @@ pub fn pack(words: [Word]) -> List<u8> { packing.pack(words) }
 
 // Undoes `pack`. It fails on a byte that encodes no digits, and on a word that's cut short.
 pub fn unpack(bytes: [u8]) -> List<Word> fails PackingError { packing.unpack(bytes) }
+
+// Turns instructions into a packed program.
+pub fn assemble(program: [Instruction]) -> List<u8> { pack(program.map(each => each.encode())) }

@@ -100,6 +100,14 @@ pub fn Word.shift_right(self, places: Int) -> Word {
   Word { plus: @plus >> places, minus: @minus >> places }
 }
 
+// Clears every digit but the lowest few.
+internal inline fn Word.low_digits(self, count: Int) -> Word {
+  require 0 <= count <= word_size
+
+  mask = (u32(1) << count) - 1
+  Word { plus: @plus & mask, minus: @minus & mask }
+}
+
 // The lower of each pair of digits. If minus one is false and zero is unknown, this is "and".
 pub fn Word.min_digits(self, other: Word) -> Word {
   Word { plus: @plus & other.plus, minus: @minus | other.minus }

@@ -1,0 +1,133 @@
+// Instructions, and how each is written in one word. These are the fields, by digit:
+//
+//              29-27    26-24   23-21   20     19-0
+//   most       opcode   a       b       mode   operand
+//
+//              29-27    26-24   23-16      15-8      7-0
+//   a branch   opcode   a       if minus   if zero   if plus
+//
+// A field that an instruction doesn't use has to be zero. So each instruction has just one word,
+// and a program that strays into its data is likely to be stopped there.
+import ./word { Word }
+
+pub const max_register = 13
+pub const max_address = 3280
+pub const max_constant = 1_743_392_200
+pub const operand_size = 20
+
+// Each of these is all that its field can hold, in 3, 8 and 20 digits.
+pub type Register = Int where -max_register <= it <= max_register
+pub type Address = Int where -max_address <= it <= max_address
+pub type Constant = Int where -max_constant <= it <= max_constant
+
+// The mode digit is 0, 1 or -1, in this order. Since any register can be read negated, there are no
+// instructions to subtract, to negate or for "not".
+pub type Operand = constant(Constant) | register(Register) | negated(Register)
+
+// The comments call an instruction's registers a and b, and its operand x.
+pub type Instruction =
+  | halt
+  | set(Register, Operand)  // a = x
+  | add(Register, Register, Operand)  // a = b + x, and sets the carry
+  | add_with_carry(Register, Register, Operand)  // a = b + x + carry, and sets the carry
+  | read_carry(Register)  // a = carry
+  | compare(Register, Register, Operand)  // a = the sign of b - x
+  | multiply(Register, Register, Operand)  // a = the low word of b * x
+  | multiply_high(Register, Register, Operand)  // a = the high word of b * x
+  | shift(Register, Register, Operand)  // a = b shifted left by x digits, or right if x < 0
+  | min_digits(Register, Register, Operand)  // These four are Word's methods of the same names.
+  | max_digits(Register, Register, Operand)
+  | add_digits(Register, Register, Operand)
+  | multiply_digits(Register, Register, Operand)
+  | load(Register, Register, Operand)  // a = memory[b + x]
+  | store(Register, Register, Operand)  // memory[b + x] = a
+  | branch(Register, Address, Address, Address)  // Goes to one, as a is minus, zero or plus
+  | jump(Operand)  // Goes to x
+  | call(Register, Operand)  // Goes to x, with the next instruction's address in a
+
+pub fn Instruction.encode(self) -> Word {
+  match self {
+    :halt => Word.zero()
+    :set(a, x) => with_operand(1, a, 0, x)
+    :add(a, b, x) => with_operand(2, a, b, x)
+    :add_with_carry(a, b, x) => with_operand(3, a, b, x)
+    :read_carry(a) => with_operand(4, a, 0, :constant(0))
+    :compare(a, b, x) => with_operand(5, a, b, x)
+    :multiply(a, b, x) => with_operand(6, a, b, x)
+    :multiply_high(a, b, x) => with_operand(7, a, b, x)
+    :shift(a, b, x) => with_operand(8, a, b, x)
+    :min_digits(a, b, x) => with_operand(9, a, b, x)
+    :max_digits(a, b, x) => with_operand(10, a, b, x)
+    :add_digits(a, b, x) => with_operand(11, a, b, x)
+    :multiply_digits(a, b, x) => with_operand(12, a, b, x)
+    :load(a, b, x) => with_operand(-1, a, b, x)
+    :store(a, b, x) => with_operand(-2, a, b, x)
+    :branch(a, minus, zero, plus) => with_opcode(-3, a, (minus * 6561 + zero) * 6561 + plus)
+    :jump(x) => with_operand(-4, 0, 0, x)
+    :call(a, x) => with_operand(-5, a, 0, x)
+  }
+}
+
+// Returns none if no instruction has this word.
+pub fn Instruction.decode(word: Word) -> Instruction? {
+  opcode = field(word, 27, 3)
+  a = Register(field(word, 24, 3))
+  if opcode == -3 {
+    return :branch(a, target(word, 16), target(word, 8), target(word, 0))
+  }
+
+  b = Register(field(word, 21, 3))
+  x = try operand_of(word)
+  match opcode {
+    0 if word == Word.zero() => :halt
+    1 if b == 0 => :set(a, x)
+    2 => :add(a, b, x)
+    3 => :add_with_carry(a, b, x)
+    4 if b == 0 and x is :constant(0) => :read_carry(a)
+    5 => :compare(a, b, x)
+    6 => :multiply(a, b, x)
+    7 => :multiply_high(a, b, x)
+    8 => :shift(a, b, x)
+    9 => :min_digits(a, b, x)
+    10 => :max_digits(a, b, x)
+    11 => :add_digits(a, b, x)
+    12 => :multiply_digits(a, b, x)
+    -1 => :load(a, b, x)
+    -2 => :store(a, b, x)
+    -4 if a == 0 and b == 0 => :jump(x)
+    -5 if b == 0 => :call(a, x)
+    else => none
+  }
+}
+
+type Opcode = Int where -13 <= it <= 13
+
+// `rest` is the value of the 24 digits below a.
+inline fn with_opcode(opcode: Opcode, a: Register, rest: Int) -> Word {
+  Word((opcode * 27 + a) * 282_429_536_481 + rest)
+}
+
+fn with_operand(opcode: Opcode, a: Register, b: Register, x: Operand) -> Word {
+  (mode, number) = match x {
+    :constant(value) => (0, value)
+    :register(register) => (1, register)
+    :negated(register) => (-1, register)
+  }
+
+  with_opcode(opcode, a, (b * 3 + mode) * 3_486_784_401 + number)
+}
+
+fn operand_of(word: Word) -> Operand? {
+  number = field(word, 0, operand_size)
+  match word.digit(operand_size) {
+    0 => :constant(number)
+    1 => :register(try Register.of(number))
+    else => :negated(try Register.of(number))
+  }
+}
+
+fn target(word: Word, start: Size) -> Address { field(word, start, 8) }
+
+inline fn field(word: Word, start: Size, size: Int) -> Int {
+  word.shift_right(start).low_digits(size).to_int()
+}
