@@ -5,6 +5,7 @@ pub module
 must only panic explicitly
 
 import ./src/instruction
+import ./src/machine
 import ./src/packing
 import ./src/word
 
@@ -21,11 +22,17 @@ pub type Instruction = instruction.Instruction
 pub type Operand = instruction.Operand
 pub type Register = instruction.Register
 
+pub type Machine = machine.Machine
+pub type TooLarge = machine.TooLarge
+
 // How many digits a word has.
 pub const word_size = word.word_size
 
 // The largest value of a word. The smallest is its negative.
 pub const max_value = word.max_value
+
+// Addresses run from the negative of this up to it.
+pub const max_address = instruction.max_address
 
 // Packs words five digits to a byte, and so six bytes to a word.
 pub fn pack(words: [Word]) -> List<u8> { packing.pack(words) }
