@@ -22,7 +22,9 @@ pub type Instruction = instruction.Instruction
 pub type Operand = instruction.Operand
 pub type Register = instruction.Register
 
+pub type Fault = machine.Fault
 pub type Machine = machine.Machine
+pub type Stop = machine.Stop
 pub type TooLarge = machine.TooLarge
 
 // How many digits a word has.

@@ -1,5 +1,5 @@
 // The processor and its memory.
-import ./instruction { Address, Register, max_address, max_register }
+import ./instruction { Address, Instruction, Operand, Register, max_address, max_register }
 import ./packing { PackingError }
 import ./word { Digit, Word, groups_per_word }
 
@@ -56,4 +56,115 @@ pub fn Machine.load(edit self, bytes: [u8], at: Address = 0) fails PackingError 
   room = max_address + 1 - at
   if bytes.size > room * groups_per_word { fail TooLarge { room } }
   for index, word in packing.unpack(bytes) { @write(at + index, word) }
+}
+
+pub type Stop =
+  | halted  // The counter stays on the halt, which takes no cycles.
+  | paused  // The steps ran out. Another call carries on from here.
+
+// An instruction that faults changes nothing, and the counter stays on it.
+pub type Fault =
+  | bad_instruction(Word)  // This word is no instruction.
+  | bad_address(Int)       // A load, a store, a jump or the counter itself is outside memory.
+
+Fault is Shown {
+  fn text(self) -> Text {
+    match self {
+      :bad_instruction(word) => "the word {word} isn't an instruction"
+      :bad_address(address) => "the address {address} is outside memory"
+    }
+  }
+}
+
+// Runs one instruction.
+pub fn Machine.step(edit self) -> Stop fails Fault { @run(1) }
+
+// Runs until a halt or a fault, for at most `max_steps` instructions. A halt counts as one.
+pub fn Machine.run(edit self, max_steps: Int) -> Stop fails Fault {
+  require max_steps >= 0
+
+  for _ in 0..max_steps {
+    word = @read(address_of(@counter))
+    instruction = Instruction.decode(word) else fail :bad_instruction(word)
+    var next = @counter + 1, cost = 1
+    match instruction {
+      :halt => return :halted
+      :set(a, x) => @set_register(a, @operand(x))
+      :add(a, b, x) => @add(a, b, @operand(x), 0)
+      :add_with_carry(a, b, x) => @add(a, b, @operand(x), @carry)
+      :read_carry(a) => @set_register(a, Word(@carry))
+      :compare(a, b, x) => @set_register(a, Word(@register(b).compare(@operand(x))))
+      :multiply(a, b, x) => {
+        @set_register(a, @register(b).multiply(@operand(x)).low)
+        cost = multiply_cycles
+      }
+      :multiply_high(a, b, x) => {
+        @set_register(a, @register(b).multiply(@operand(x)).high)
+        cost = multiply_cycles
+      }
+      :shift(a, b, x) => @set_register(a, shift(@register(b), @number(x)))
+      :min_digits(a, b, x) => @set_register(a, @register(b).min_digits(@operand(x)))
+      :max_digits(a, b, x) => @set_register(a, @register(b).max_digits(@operand(x)))
+      :add_digits(a, b, x) => @set_register(a, @register(b).add_digits(@operand(x)))
+      :multiply_digits(a, b, x) => @set_register(a, @register(b).multiply_digits(@operand(x)))
+      :load(a, b, x) => {
+        @set_register(a, @read(address_of(@register(b).to_int() + @number(x))))
+        cost = memory_cycles
+      }
+      :store(a, b, x) => {
+        @write(address_of(@register(b).to_int() + @number(x)), @register(a))
+        cost = memory_cycles
+      }
+      :branch(a, minus, zero, plus) => next = branch_target(@register(a), minus, zero, plus)
+      :jump(x) => next = address_of(@number(x))
+      :call(a, x) => {
+        next = address_of(@number(x))
+        @set_register(a, Word(@counter + 1))
+      }
+    }
+
+    @counter = next
+    @cycles += cost
+  }
+
+  :paused
+}
+
+const memory_cycles = 2
+const multiply_cycles = 4
+
+inline fn Machine.operand(self, operand: Operand) -> Word {
+  match operand {
+    :constant(value) => Word(value)
+    :register(register) => @register(register)
+    :negated(register) => @register(register).negate()
+  }
+}
+
+// An operand's value, for use as an address or a count.
+inline fn Machine.number(self, operand: Operand) -> Int {
+  match operand {
+    :constant(value) => value
+    :register(register) => @register(register).to_int()
+    :negated(register) => -@register(register).to_int()
+  }
+}
+
+inline fn Machine.add(edit self, a: Register, b: Register, x: Word, carry: Digit) {
+  sum = @register(b).add(x, carry)
+  @set_register(a, sum.word)
+  @carry = sum.carry
+}
+
+inline fn shift(word: Word, places: Int) -> Word {
+  if places >= 0 { word.shift_left(places) } else { word.shift_right(-places) }
+}
+
+fn branch_target(word: Word, minus: Address, zero: Address, plus: Address) -> Address {
+  sign = word.sign()
+  if sign < 0 { minus } else if sign > 0 { plus } else { zero }
+}
+
+inline fn address_of(number: Int) -> Address fails Fault {
+  Address.of(number) else fail :bad_address(number)
 }
