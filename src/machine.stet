@@ -1,5 +1,8 @@
 // The processor and its memory.
-import ./instruction { Address, Instruction, Operand, Register, max_address, max_register }
+import hint
+import ./instruction {
+  Address, Instruction, Operand, Register, max_address, max_register, operand_size,
+}
 import ./packing { PackingError }
 import ./word { Digit, Word, groups_per_word }
 
@@ -10,17 +13,24 @@ pub type Machine {
   registers: [Word; register_count],
   memory: List<Word>,
 
+  // What each word of memory decodes to, or none if it hasn't been run since it was written.
+  decoded: List<Instruction?>,
+
   // The address of the next instruction. It's just past the end if the program has run off it.
   pub readonly counter: Int,
   pub readonly carry: Digit,
   pub readonly cycles: Int,
-} where memory.size == memory_size, -max_address <= counter <= max_address + 1
+}
+  where memory.size == memory_size,
+    decoded.size == memory_size,
+    -max_address <= counter <= max_address + 1
 
 // Everything starts as zero. A word of zero is a halt.
 pub fn Machine.new() -> Machine {
   Machine {
     registers: [Word.zero(); register_count],
     memory: List.filled(memory_size, Word.zero()),
+    decoded: List.filled(memory_size, some(Instruction.halt)),
     counter: 0,
     carry: 0,
     cycles: 0,
@@ -37,6 +47,7 @@ pub fn Machine.read(self, address: Address) -> Word { @memory[address + max_addr
 
 pub fn Machine.write(edit self, address: Address, word: Word) {
   @memory[address + max_address] = word
+  @decoded[address + max_address] = none
 }
 
 pub fn Machine.jump_to(edit self, address: Address) { @counter = address }
@@ -84,29 +95,32 @@ pub fn Machine.run(edit self, max_steps: Int) -> Stop fails Fault {
   require max_steps >= 0
 
   for _ in 0..max_steps {
-    word = @read(address_of(@counter))
-    instruction = Instruction.decode(word) else fail :bad_instruction(word)
-    var next = @counter + 1, cost = 1
+    here = address_of(@counter)
+    if @decoded[here + max_address] is none { @decode(here) }
+    instruction = @decoded[here + max_address] else fail :bad_instruction(@read(here))
+    var next = here + 1, cost = 1
     match instruction {
       :halt => return :halted
-      :set(a, x) => @set_register(a, @operand(x))
-      :add(a, b, x) => @add(a, b, @operand(x), 0)
-      :add_with_carry(a, b, x) => @add(a, b, @operand(x), @carry)
-      :read_carry(a) => @set_register(a, Word(@carry))
-      :compare(a, b, x) => @set_register(a, Word(@register(b).compare(@operand(x))))
+      :set(a, x) => @set_register(a, @operand(x, here))
+      :add(a, b, x) => @add(a, b, @operand(x, here), 0)
+      :add_with_carry(a, b, x) => @add(a, b, @operand(x, here), @carry)
+      :read_carry(a) => @set_register(a, Word.from_digit(@carry))
+      :compare(a, b, x) => {
+        @set_register(a, Word.from_digit(@register(b).compare(@operand(x, here))))
+      }
       :multiply(a, b, x) => {
-        @set_register(a, @register(b).multiply(@operand(x)).low)
+        @set_register(a, @register(b).multiply(@operand(x, here)).low)
         cost = multiply_cycles
       }
       :multiply_high(a, b, x) => {
-        @set_register(a, @register(b).multiply(@operand(x)).high)
+        @set_register(a, @register(b).multiply(@operand(x, here)).high)
         cost = multiply_cycles
       }
       :shift(a, b, x) => @set_register(a, shift(@register(b), @number(x)))
-      :min_digits(a, b, x) => @set_register(a, @register(b).min_digits(@operand(x)))
-      :max_digits(a, b, x) => @set_register(a, @register(b).max_digits(@operand(x)))
-      :add_digits(a, b, x) => @set_register(a, @register(b).add_digits(@operand(x)))
-      :multiply_digits(a, b, x) => @set_register(a, @register(b).multiply_digits(@operand(x)))
+      :min_digits(a, b, x) => @set_register(a, @register(b).min_digits(@operand(x, here)))
+      :max_digits(a, b, x) => @set_register(a, @register(b).max_digits(@operand(x, here)))
+      :add_digits(a, b, x) => @set_register(a, @register(b).add_digits(@operand(x, here)))
+      :multiply_digits(a, b, x) => @set_register(a, @register(b).multiply_digits(@operand(x, here)))
       :load(a, b, x) => {
         @set_register(a, @read(address_of(@register(b).to_int() + @number(x))))
         cost = memory_cycles
@@ -119,7 +133,7 @@ pub fn Machine.run(edit self, max_steps: Int) -> Stop fails Fault {
       :jump(x) => next = address_of(@number(x))
       :call(a, x) => {
         next = address_of(@number(x))
-        @set_register(a, Word(@counter + 1))
+        @set_register(a, Word(here + 1))
       }
     }
 
@@ -133,9 +147,16 @@ pub fn Machine.run(edit self, max_steps: Int) -> Stop fails Fault {
 const memory_cycles = 2
 const multiply_cycles = 4
 
-inline fn Machine.operand(self, operand: Operand) -> Word {
+fn Machine.decode(edit self, address: Address) {
+  hint.no_inline()
+  @decoded[address + max_address] = Instruction.decode(@read(address))
+}
+
+// The operand of the instruction at an address. A constant's digits are already in that word, so
+// they needn't be converted.
+inline fn Machine.operand(self, operand: Operand, address: Address) -> Word {
   match operand {
-    :constant(value) => Word(value)
+    :constant(_) => @read(address).low_digits(operand_size)
     :register(register) => @register(register)
     :negated(register) => @register(register).negate()
   }

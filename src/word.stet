@@ -38,6 +38,11 @@ pub fn Word.new(value: Value) -> Word {
   Word.from_groups(numbers)
 }
 
+// A quicker `Word(digit)`.
+internal inline fn Word.from_digit(digit: Digit) -> Word {
+  Word { plus: u32(Int(digit > 0)), minus: u32(Int(digit < 0)) }
+}
+
 // Returns none if the number doesn't fit in a word.
 pub fn Word.of(number: Int) -> Word? { Word(try Value.of(number)) }
 
