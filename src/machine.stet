@@ -64,6 +64,10 @@ TooLarge is Shown {
 // Copies packed words into memory, and changes nothing else. If it fails, it changes nothing at
 // all.
 pub fn Machine.load(edit self, bytes: [u8], at: Address = 0) fails PackingError | TooLarge {
+  claim fails
+    == (bytes.any(byte => byte > 242) or bytes.size % 6 != 0 or at + bytes.size / 6 > 3281)
+  claim if fails { identical(self, old self) }
+
   room = max_address + 1 - at
   if bytes.size > room * groups_per_word { fail TooLarge { room } }
   for index, word in packing.unpack(bytes) { @write(at + index, word) }
@@ -93,6 +97,8 @@ pub fn Machine.step(edit self) -> Stop fails Fault { @run(1) }
 // Runs until a halt or a fault, for at most `max_steps` instructions. A halt counts as one.
 pub fn Machine.run(edit self, max_steps: Int) -> Stop fails Fault {
   require max_steps >= 0
+  claim terminates
+  claim never allocates
 
   for _ in 0..max_steps {
     here = address_of(@counter)
@@ -138,7 +144,7 @@ pub fn Machine.run(edit self, max_steps: Int) -> Stop fails Fault {
     }
 
     @counter = next
-    @cycles += cost
+    @cycles = @cycles.checked_add(cost) else panic("counting 2^63 cycles takes centuries")
   }
 
   :paused

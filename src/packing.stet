@@ -23,6 +23,9 @@ pub fn pack(words: [Word]) -> List<u8> {
 }
 
 pub fn unpack(bytes: [u8]) -> List<Word> fails PackingError {
+  claim fails == (bytes.any(byte => byte > 242) or bytes.size % 6 != 0)
+  claim if succeeds { result.size * 6 == bytes.size }
+
   if bytes.find_where(byte => byte >= group_count) is some(offset) { fail :bad_byte(offset) }
   spare = bytes.size % groups_per_word
   if spare > 0 { fail :incomplete_word(bytes.size - spare) }

@@ -2,7 +2,14 @@
 // product of two words.
 
 // The masks mean what a Word's do.
-pub data Wide { plus: u64, minus: u64 }
+pub type Wide { pub readonly plus: u64, pub readonly minus: u64 }
+  claim @plus & @minus == 0
+
+pub inline fn Wide.new(plus: u64, minus: u64) -> Wide {
+  proved require plus & minus == 0
+
+  Wide { plus, minus }
+}
 
 // Adds each pair of digits by itself, and drops the carries.
 pub inline fn Wide.add_digits(self, other: Wide) -> Wide {
@@ -35,19 +42,19 @@ pub fn Wide.multiply(self, multiplier: Wide) -> Wide {
   while remaining != 0 {
     decreases remaining
 
-    // One of these is the lowest bit that remains, and the other is 0. Multiplying a mask by them
-    // shifts it and picks its sign without a branch, which random digits would make hard to
-    // predict.
-    lowest = remaining & (0 -% remaining)
-    if_plus = multiplier.plus & lowest
-    if_minus = multiplier.minus & lowest
-    total = total.add(Wide {
-      plus: (@plus *% if_plus) | (@minus *% if_minus),
-      minus: (@minus *% if_plus) | (@plus *% if_minus),
-    })
-
+    position = remaining.trailing_zeros()
+    total = total.add(@partial_product(multiplier, position))
     remaining &= remaining - 1
   }
 
   total
+}
+
+// The product with one nonzero digit of the multiplier. It's negated without a branch, which random
+// digits would make hard to predict.
+inline fn Wide.partial_product(self, multiplier: Wide, position: Int) -> Wide {
+  require 0 <= position < 64
+
+  flips = (@plus | @minus) & (0 -% ((multiplier.minus >> position) & 1))
+  Wide { plus: (@plus ^ flips) <<% position, minus: (@minus ^ flips) <<% position }
 }

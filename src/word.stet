@@ -134,7 +134,7 @@ pub fn Word.multiply_digits(self, other: Word) -> Word {
   }
 }
 
-fn Word.widen(self) -> Wide { Wide { plus: @plus, minus: @minus } }
+fn Word.widen(self) -> Wide { Wide(@plus, @minus) }
 
 // Returns the 30 digits that begin at a position.
 inline fn word_at(wide: Wide, position: Int) -> Word {
@@ -188,14 +188,18 @@ internal inline fn Word.groups(self) -> [u8; groups_per_word] {
 internal inline fn Word.from_groups(numbers: [u8]) -> Word {
   require numbers.size == groups_per_word, numbers.all(number => number < group_count)
 
-  var plus = u32(0), minus = u32(0)
-  for group in 0..groups_per_word {
-    digits = group_digits[numbers[group]]
-    plus |= digits.plus <<% (group * group_size)
-    minus |= digits.minus <<% (group * group_size)
-  }
+  var word = Word.zero()
+  for group in reverse 0..groups_per_word { word = word.append_group(numbers[group]) }
+  word
+}
 
-  Word { plus, minus }
+// Moves the digits up to make room for a group below them.
+inline fn Word.append_group(self, number: u8) -> Word {
+  require number < group_count
+
+  shifted = @shift_left(group_size)
+  group = group_digits[number].low_digits(group_size)
+  Word { plus: shifted.plus | group.plus, minus: shifted.minus | group.minus }
 }
 
 const group_digits: [Word; group_count] = arrays.filled_by(number => digits_of_group(number))
