@@ -1,6 +1,7 @@
 // A word of 30 balanced ternary digits, held as two bit masks.
 
 import arrays
+import ./meaning { worth }
 import ./wide { Wide }
 
 pub const word_size = 30
@@ -17,6 +18,9 @@ pub type Word { pub readonly plus: u32, pub readonly minus: u32 }
   claim @plus & @minus == 0 and @plus <= all_digits and @minus <= all_digits
 
 Word is Equal
+
+// The number that the digits stand for. The claims below are in terms of this.
+pub spec fn Word.value(self) -> Int { worth(@plus) - worth(@minus) }
 
 pub fn Word.zero() -> Word { Word { plus: 0, minus: 0 } }
 
@@ -46,7 +50,11 @@ internal inline fn Word.from_digit(digit: Digit) -> Word {
 // Returns none if the number doesn't fit in a word.
 pub fn Word.of(number: Int) -> Word? { Word(try Value.of(number)) }
 
-pub fn Word.to_int(self) -> Int { mask_value(@plus) - mask_value(@minus) }
+pub fn Word.to_int(self) -> Int {
+  claim result == @value()
+
+  mask_value(@plus) - mask_value(@minus)
+}
 
 // Returns the digit that's worth 3^position.
 pub fn Word.digit(self, position: Int) -> Digit {
@@ -55,10 +63,29 @@ pub fn Word.digit(self, position: Int) -> Digit {
   Int((@plus >> position) & 1) - Int((@minus >> position) & 1)
 }
 
-pub fn Word.negate(self) -> Word { Word { plus: @minus, minus: @plus } }
+pub fn Word.negate(self) -> Word {
+  claim result.value() == -@value()
+  claim never panics
+
+  Word { plus: @minus, minus: @plus }
+}
 
 // Returns the highest nonzero digit, or 0 if there's none. That digit is in the larger mask.
-pub fn Word.sign(self) -> Digit { Int(@plus > @minus) - Int(@plus < @minus) }
+pub fn Word.sign(self) -> Digit {
+  claim every i in 0..30 {
+    if @is_highest_nonzero(i) { result == @digit(i) }
+  } by bits
+
+  claim (result > 0) == (@value() > 0) and (result < 0) == (@value() < 0)
+
+  prove if @plus > @minus { @value() > 0 } by { meaning.worth_rises(@minus, @plus) }
+  prove if @plus < @minus { @value() < 0 } by { meaning.worth_rises(@plus, @minus) }
+  Int(@plus > @minus) - Int(@plus < @minus)
+}
+
+spec fn Word.is_highest_nonzero(self, position: Int) -> Bool {
+  0 <= position < 30 and (@plus | @minus) >> position == 1
+}
 
 // Returns the sign of the exact difference, even where that wouldn't fit in a word.
 pub fn Word.compare(self, other: Word) -> Digit {
@@ -100,7 +127,13 @@ pub fn Word.shift_left(self, places: Int) -> Word {
 // to less than a half, so there's nothing to round, and never a tie.
 pub fn Word.shift_right(self, places: Int) -> Word {
   require places >= 0
+  claim 2 * (@value() - result.value() * 3.power(places)) < 3.power(places)
+  claim 2 * (result.value() * 3.power(places) - @value()) < 3.power(places)
 
+  proof meaning.worth_splits(@plus, places)
+  proof meaning.worth_splits(@minus, places)
+  proof meaning.worth_is_bounded(Int(@plus) % (1 << places), places)
+  proof meaning.worth_is_bounded(Int(@minus) % (1 << places), places)
   if places >= word_size { return Word.zero() }
   Word { plus: @plus >> places, minus: @minus >> places }
 }
@@ -217,6 +250,12 @@ fn digits_of_group(number: Int) -> Word {
 
 // Adds up 3^i for each bit i of a mask, ten bits at a time.
 fn mask_value(mask: u32) -> Int {
+  proved require mask <= all_digits
+  claim result == worth(mask)
+
+  proof ten_bit_values_are_right()
+  proof meaning.worth_splits(mask, 10)
+  proof meaning.worth_splits(mask >> 10, 10)
   low = Int(ten_bit_values[mask & 1023])
   middle = Int(ten_bit_values[(mask >> 10) & 1023])
   high = Int(ten_bit_values[(mask >> 20) & 1023])
@@ -224,6 +263,10 @@ fn mask_value(mask: u32) -> Int {
 }
 
 const ten_bit_values: [u16; 1024] = arrays.filled_by(bits => ten_bit_value(bits))
+
+proof fn ten_bit_values_are_right() {
+  claim every bits in 0..1024 { ten_bit_values[bits] == worth(bits) }
+}
 
 fn ten_bit_value(bits: Int) -> u16 {
   var value = 0

@@ -1,0 +1,39 @@
+// What a mask is worth, and the lemmas that the claims about words need. None of this is compiled.
+
+// The sum of 3^i for each bit i: the mask's binary numeral, read in base three.
+pub spec fn worth(mask: Int) -> Int {
+  claim result >= 0
+
+  if mask <= 0 { 0 } else { mask % 2 + 3 * worth(mask / 2) }
+}
+
+// A mask is worth its low bits, and the rest scaled up.
+pub proof fn worth_splits(mask: Int, places: Int) {
+  require mask >= 0, places >= 0
+  claim worth(mask) == worth(mask % (1 << places)) + 3.power(places) * worth(mask / (1 << places))
+  decreases places
+
+  if places > 0 {
+    worth_splits(mask / 2, places - 1)
+    prove (mask / 2) / (1 << (places - 1)) == mask / (1 << places)
+    prove (mask / 2) % (1 << (places - 1)) == (mask % (1 << places)) / 2
+    prove (mask % (1 << places)) % 2 == mask % 2
+  }
+}
+
+// All the bits below a place are worth less than half of that place.
+pub proof fn worth_is_bounded(mask: Int, places: Int) {
+  require places >= 0, 0 <= mask < 1 << places
+  claim 2 * worth(mask) < 3.power(places)
+  decreases places
+
+  if places > 0 { worth_is_bounded(mask / 2, places - 1) }
+}
+
+pub proof fn worth_rises(smaller: Int, larger: Int) {
+  require 0 <= smaller < larger
+  claim worth(smaller) < worth(larger)
+  decreases larger
+
+  if smaller / 2 < larger / 2 { worth_rises(smaller / 2, larger / 2) }
+}
