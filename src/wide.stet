@@ -1,5 +1,6 @@
 // The adder. It works on 64 digits at once, which leaves room for a word's carry, and for the whole
 // product of two words.
+import ./meaning { worth }
 
 // The masks mean what a Word's do.
 pub type Wide { pub readonly plus: u64, pub readonly minus: u64 }
@@ -17,23 +18,41 @@ pub inline fn Wide.add_digits(self, other: Wide) -> Wide {
   Wide { plus: (@minus | other.minus) ^ differ, minus: (@plus | other.plus) ^ differ }
 }
 
-// Adds with no loop and no branch. `carry` goes into the lowest digit, and the highest's is lost.
+// Adds with no loop and no branch. `carry` goes into the lowest digit.
+pub inline fn Wide.add(self, other: Wide, carry: Int = 0) -> Wide {
+  proved require -1 <= carry <= 1
+  claim if @fits_in(62) and other.fits_in(62) { result.value() == @value() + other.value() + carry }
+
+  carries = @carries(other, carry)
+  total = @add_digits(other).add_digits(carries)
+  prove every i in 0..63 { column_adds_up(self, other, carries, total, i) } by bits
+  prove carries.digit(0) == carry by bits
+  prove if @fits_in(62) and other.fits_in(62) { total.fits_in(63) and carries.fits_in(63) } by bits
+  prove if @fits_in(62) and other.fits_in(62) {
+    total.value() == @value() + other.value() + carry
+  } by {
+    columns_add_up(self, other, carries, total, 0)
+  }
+
+  total
+}
+
+// Returns the carry into each column of a sum.
 //
 // Carries of two signs can't ripple through a binary adder, so they're split. First each column
 // whose digits add up to less than zero borrows from the next, which leaves it holding 0, 1 or 2.
 // Once it has paid its neighbor's borrow, a column that holds 2 starts a carry of one, a column
 // that holds 1 passes one on, and any other stops it. That's just how binary carries move, so one
 // binary addition finds them all.
-pub inline fn Wide.add(self, other: Wide, carry: Int = 0) -> Wide {
+inline fn Wide.carries(self, other: Wide, carry: Int) -> Wide {
   columns = @add_digits(other)  // Here a column that holds 2 shows as minus one.
   negative = (@minus | other.minus) & ~(@plus | other.plus)
   borrows = (negative <<% 1) | u64(Int(carry < 0))
 
   starts = columns.minus & ~borrows
   starts_or_passes = columns.minus | (columns.plus & ~borrows)
-  carries = (starts +% starts_or_passes +% u64(Int(carry > 0))) ^ starts ^ starts_or_passes
-
-  columns.add_digits(Wide { plus: carries & ~borrows, minus: borrows & ~carries })
+  ones = (starts +% starts_or_passes +% u64(Int(carry > 0))) ^ starts ^ starts_or_passes
+  Wide { plus: ones & ~borrows, minus: borrows & ~ones }
 }
 
 // Long multiplication, with one whole-word addition for each nonzero digit of the multiplier.
@@ -57,4 +76,48 @@ inline fn Wide.partial_product(self, multiplier: Wide, position: Int) -> Wide {
 
   flips = (@plus | @minus) & (0 -% ((multiplier.minus >> position) & 1))
   Wide { plus: (@plus ^ flips) <<% position, minus: (@minus ^ flips) <<% position }
+}
+
+// The rest is for proofs.
+
+pub spec fn Wide.value(self) -> Int { worth(@plus) - worth(@minus) }
+
+pub spec fn Wide.fits_in(self, size: Int) -> Bool {
+  0 <= size < 64 and (@plus | @minus) >> size == 0
+}
+
+spec fn Wide.digit(self, i: Int) -> Int {
+  if 0 <= i < 64 { Int((@plus >> i) & 1) - Int((@minus >> i) & 1) } else { 0 }
+}
+
+spec fn Wide.value_from(self, i: Int) -> Int {
+  if 0 <= i < 64 { worth(@plus >> i) - worth(@minus >> i) } else { 0 }
+}
+
+// One column of a sum, as it's done on paper.
+spec fn column_adds_up(a: Wide, b: Wide, carries: Wide, total: Wide, i: Int) -> Bool {
+  a.digit(i) + b.digit(i) + carries.digit(i) == total.digit(i) + 3 * carries.digit(i + 1)
+}
+
+proof fn lowest_digit_splits(wide: Wide, i: Int) {
+  require 0 <= i < 63
+  claim wide.value_from(i) == wide.digit(i) + 3 * wide.value_from(i + 1)
+
+  prove wide.plus >> (i + 1) == (wide.plus >> i) / 2 by bits
+  prove wide.minus >> (i + 1) == (wide.minus >> i) / 2 by bits
+}
+
+proof fn columns_add_up(a: Wide, b: Wide, carries: Wide, total: Wide, from: Int) {
+  require a.fits_in(63), b.fits_in(63), carries.fits_in(63), total.fits_in(63), 0 <= from <= 63
+  require every i in 0..63 { column_adds_up(a, b, carries, total, i) }
+  claim total.value_from(from) == a.value_from(from) + b.value_from(from) + carries.digit(from)
+  decreases 63 - from
+
+  if from < 63 {
+    columns_add_up(a, b, carries, total, from + 1)
+    prove column_adds_up(a, b, carries, total, from)
+    lowest_digit_splits(a, from)
+    lowest_digit_splits(b, from)
+    lowest_digit_splits(total, from)
+  }
 }

@@ -32,6 +32,8 @@ pub fn Word.from_masks(plus: u32, minus: u32) -> Word? {
 
 // The word for a number that's known to fit. `Word(5)` is short for this.
 pub fn Word.new(value: Value) -> Word {
+  tested claim result.value() == value
+
   // Adding one to every digit gives an ordinary base-three number, which division can take apart.
   var rest = u64(value + max_value), numbers = [u8(0); groups_per_word]
   for group in 0..groups_per_word {
@@ -98,16 +100,27 @@ pub fn Word.compare(self, other: Word) -> Digit {
 pub data Sum { word: Word, carry: Digit }
 
 pub fn Word.add(self, other: Word, carry: Digit = 0) -> Sum {
+  claim result.word.value() + result.carry * 3.power(30) == @value() + other.value() + carry
+
   total = @widen().add(other.widen(), carry)
+  prove total.fits_in(31) by bits
+  proof meaning.worth_splits(total.plus, 30)
+  proof meaning.worth_splits(total.minus, 30)
   Sum { word: word_at(total, 0), carry: word_at(total, word_size).digit(0) }
 }
 
-pub fn Word.subtract(self, other: Word) -> Sum { @add(other.negate()) }
+pub fn Word.subtract(self, other: Word) -> Sum {
+  claim result.word.value() + result.carry * 3.power(30) == @value() - other.value()
+
+  @add(other.negate())
+}
 
 // The exact product is `low + high * 3^30`.
 pub data Product { low: Word, high: Word }
 
 pub fn Word.multiply(self, other: Word) -> Product {
+  tested claim result.low.value() + result.high.value() * 3.power(30) == @value() * other.value()
+
   // Each nonzero digit of the multiplier takes an addition, so use the word that has fewer.
   is_sparser = (@plus | @minus).count_ones() < (other.plus | other.minus).count_ones()
   (dense, sparse) = if is_sparser { (other, self) } else { (self, other) }
