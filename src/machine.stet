@@ -24,6 +24,10 @@ pub type Machine {
   where memory.size == memory_size,
     decoded.size == memory_size,
     -max_address <= counter <= max_address + 1
+  // The machine never runs an instruction that has been overwritten.
+  claim every i in 0..memory_size {
+    @decoded[i] is none or @decoded[i] == Instruction.decode(@memory[i])
+  }
 
 // Everything starts as zero. A word of zero is a halt.
 pub fn Machine.new() -> Machine {
@@ -91,9 +95,6 @@ Fault is Shown {
   }
 }
 
-// Runs one instruction.
-pub fn Machine.step(edit self) -> Stop fails Fault { @run(1) }
-
 // Runs until a halt or a fault, for at most `max_steps` instructions. A halt counts as one.
 pub fn Machine.run(edit self, max_steps: Int) -> Stop fails Fault {
   require max_steps >= 0
@@ -101,53 +102,70 @@ pub fn Machine.run(edit self, max_steps: Int) -> Stop fails Fault {
   claim never allocates
 
   for _ in 0..max_steps {
-    here = address_of(@counter)
-    if @decoded[here + max_address] is none { @decode(here) }
-    instruction = @decoded[here + max_address] else fail :bad_instruction(@read(here))
-    var next = here + 1, cost = 1
-    match instruction {
-      :halt => return :halted
-      :set(a, x) => @set_register(a, @operand(x, here))
-      :add(a, b, x) => @add(a, b, @operand(x, here), 0)
-      :add_with_carry(a, b, x) => @add(a, b, @operand(x, here), @carry)
-      :read_carry(a) => @set_register(a, Word.from_digit(@carry))
-      :compare(a, b, x) => {
-        @set_register(a, Word.from_digit(@register(b).compare(@operand(x, here))))
-      }
-      :multiply(a, b, x) => {
-        @set_register(a, @register(b).multiply(@operand(x, here)).low)
-        cost = multiply_cycles
-      }
-      :multiply_high(a, b, x) => {
-        @set_register(a, @register(b).multiply(@operand(x, here)).high)
-        cost = multiply_cycles
-      }
-      :shift(a, b, x) => @set_register(a, shift(@register(b), @number(x)))
-      :min_digits(a, b, x) => @set_register(a, @register(b).min_digits(@operand(x, here)))
-      :max_digits(a, b, x) => @set_register(a, @register(b).max_digits(@operand(x, here)))
-      :add_digits(a, b, x) => @set_register(a, @register(b).add_digits(@operand(x, here)))
-      :multiply_digits(a, b, x) => @set_register(a, @register(b).multiply_digits(@operand(x, here)))
-      :load(a, b, x) => {
-        @set_register(a, @read(address_of(@register(b).to_int() + @number(x))))
-        cost = memory_cycles
-      }
-      :store(a, b, x) => {
-        @write(address_of(@register(b).to_int() + @number(x)), @register(a))
-        cost = memory_cycles
-      }
-      :branch(a, minus, zero, plus) => next = branch_target(@register(a), minus, zero, plus)
-      :jump(x) => next = address_of(@number(x))
-      :call(a, x) => {
-        next = address_of(@number(x))
-        @set_register(a, Word(here + 1))
-      }
-    }
-
-    @counter = next
-    @cycles = @cycles.checked_add(cost) else panic("counting 2^63 cycles takes centuries")
+    if @step() is :halted { return :halted }
   }
 
   :paused
+}
+
+// Runs one instruction.
+pub inline fn Machine.step(edit self) -> Stop fails Fault {
+  claim if (old self).next_instruction() is some(:branch(a, minus, zero, plus)) {
+    spec value = (old self).register(a).value()
+    succeeds and @counter == if value < 0 { minus } else if value == 0 { zero } else { plus }
+  }
+
+  claim if fails { identical(self, Machine { ..old self, decoded: @decoded }) }
+
+  here = address_of(@counter)
+  if @decoded[here + max_address] is none { @decode(here) }
+  instruction = @decoded[here + max_address] else fail :bad_instruction(@read(here))
+  var next = here + 1, cost = 1
+  match instruction {
+    :halt => return :halted
+    :set(a, x) => @set_register(a, @operand(x, here))
+    :add(a, b, x) => @add(a, b, @operand(x, here), 0)
+    :add_with_carry(a, b, x) => @add(a, b, @operand(x, here), @carry)
+    :read_carry(a) => @set_register(a, Word.from_digit(@carry))
+    :compare(a, b, x) => {
+      @set_register(a, Word.from_digit(@register(b).compare(@operand(x, here))))
+    }
+    :multiply(a, b, x) => {
+      @set_register(a, @register(b).multiply(@operand(x, here)).low)
+      cost = multiply_cycles
+    }
+    :multiply_high(a, b, x) => {
+      @set_register(a, @register(b).multiply(@operand(x, here)).high)
+      cost = multiply_cycles
+    }
+    :shift(a, b, x) => @set_register(a, shift(@register(b), @number(x)))
+    :min_digits(a, b, x) => @set_register(a, @register(b).min_digits(@operand(x, here)))
+    :max_digits(a, b, x) => @set_register(a, @register(b).max_digits(@operand(x, here)))
+    :add_digits(a, b, x) => @set_register(a, @register(b).add_digits(@operand(x, here)))
+    :multiply_digits(a, b, x) => @set_register(a, @register(b).multiply_digits(@operand(x, here)))
+    :load(a, b, x) => {
+      @set_register(a, @read(address_of(@register(b).to_int() + @number(x))))
+      cost = memory_cycles
+    }
+    :store(a, b, x) => {
+      @write(address_of(@register(b).to_int() + @number(x)), @register(a))
+      cost = memory_cycles
+    }
+    :branch(a, minus, zero, plus) => next = branch_target(@register(a), minus, zero, plus)
+    :jump(x) => next = address_of(@number(x))
+    :call(a, x) => {
+      next = address_of(@number(x))
+      @set_register(a, Word(here + 1))
+    }
+  }
+
+  @counter = next
+  @cycles = @cycles.checked_add(cost) else panic("counting 2^63 cycles takes centuries")
+  :paused
+}
+
+spec fn Machine.next_instruction(self) -> Instruction? {
+  if @counter <= max_address { Instruction.decode(@read(@counter)) } else { none }
 }
 
 const memory_cycles = 2
