@@ -32,7 +32,7 @@ pub fn Word.from_masks(plus: u32, minus: u32) -> Word? {
 
 // The word for a number that's known to fit. `Word(5)` is short for this.
 pub fn Word.new(value: Value) -> Word {
-  tested claim result.value() == value
+  claim result.value() == value
 
   // Adding one to every digit gives an ordinary base-three number, which division can take apart.
   var rest = u64(value + max_value), numbers = [u8(0); groups_per_word]
@@ -233,22 +233,49 @@ internal inline fn Word.groups(self) -> [u8; groups_per_word] {
 
 internal inline fn Word.from_groups(numbers: [u8]) -> Word {
   require numbers.size == groups_per_word, numbers.all(number => number < group_count)
+  claim result.value() == groups_value(numbers, 0)
 
   var word = Word.zero()
-  for group in reverse 0..groups_per_word { word = word.append_group(numbers[group]) }
+  for group in reverse 0..groups_per_word {
+    invariant word.value() == groups_value(numbers, group)
+    invariant (word.plus | word.minus) >> (word_size - group * group_size) == 0
+
+    word = word.append_group(numbers[group])
+  }
+
   word
+}
+
+// What the groups are worth, from one of them up.
+internal spec fn groups_value(numbers: [u8], from: Int) -> Int {
+  decreases numbers.size - from
+
+  if 0 <= from < numbers.size {
+    numbers[from] - 121 + 243 * groups_value(numbers, from + 1)
+  } else {
+    0
+  }
 }
 
 // Moves the digits up to make room for a group below them.
 inline fn Word.append_group(self, number: u8) -> Word {
   require number < group_count
+  claim if (@plus | @minus) >> 25 == 0 { result.value() == 243 * @value() + number - 121 }
+  claim (result.plus | result.minus) >> 5 <= (@plus | @minus)
 
+  proof group_digits_are_right()
   shifted = @shift_left(group_size)
   group = group_digits[number].low_digits(group_size)
+  proof meaning.worth_splits(shifted.plus | group.plus, group_size)
+  proof meaning.worth_splits(shifted.minus | group.minus, group_size)
   Word { plus: shifted.plus | group.plus, minus: shifted.minus | group.minus }
 }
 
 const group_digits: [Word; group_count] = arrays.filled_by(number => digits_of_group(number))
+
+proof fn group_digits_are_right() {
+  claim every number in 0..243 { group_digits[number].low_digits(5).value() == number - 121 }
+}
 
 fn digits_of_group(number: Int) -> Word {
   var rest = number, plus = u32(0), minus = u32(0)
