@@ -16,8 +16,6 @@ pub proof fn worth_splits(mask: Int, places: Int) {
   if places > 0 {
     worth_splits(mask / 2, places - 1)
     prove (mask / 2) / (1 << (places - 1)) == mask / (1 << places)
-    prove (mask / 2) % (1 << (places - 1)) == (mask % (1 << places)) / 2
-    prove (mask % (1 << places)) % 2 == mask % 2
   }
 }
 

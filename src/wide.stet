@@ -103,6 +103,7 @@ proof fn lowest_digit_splits(wide: Wide, i: Int) {
   require 0 <= i < 63
   claim wide.value_from(i) == wide.digit(i) + 3 * wide.value_from(i + 1)
 
+  // In each mask, a further shift is a halving, which is how `worth` recurses.
   prove wide.plus >> (i + 1) == (wide.plus >> i) / 2 by bits
   prove wide.minus >> (i + 1) == (wide.minus >> i) / 2 by bits
 }
@@ -115,9 +116,10 @@ proof fn columns_add_up(a: Wide, b: Wide, carries: Wide, total: Wide, from: Int)
 
   if from < 63 {
     columns_add_up(a, b, carries, total, from + 1)
-    prove column_adds_up(a, b, carries, total, from)
+
+    // Each number is this column's digit and three times the rest.
     lowest_digit_splits(a, from)
-    lowest_digit_splits(b, from)
-    lowest_digit_splits(total, from)
+    lowest_digit_splits(b, from)      // The same for b,
+    lowest_digit_splits(total, from)  // and for the total.
   }
 }

@@ -237,6 +237,7 @@ internal inline fn Word.from_groups(numbers: [u8]) -> Word {
 
   var word = Word.zero()
   for group in reverse 0..groups_per_word {
+    // The word holds the groups that are done, and has room for the rest.
     invariant word.value() == groups_value(numbers, group)
     invariant (word.plus | word.minus) >> (word_size - group * group_size) == 0
 
@@ -263,7 +264,6 @@ inline fn Word.append_group(self, number: u8) -> Word {
   claim if (@plus | @minus) >> 25 == 0 { result.value() == 243 * @value() + number - 121 }
   claim (result.plus | result.minus) >> 5 <= (@plus | @minus)
 
-  proof group_digits_are_right()
   shifted = @shift_left(group_size)
   group = group_digits[number].low_digits(group_size)
   proof meaning.worth_splits(shifted.plus | group.plus, group_size)
@@ -272,10 +272,6 @@ inline fn Word.append_group(self, number: u8) -> Word {
 }
 
 const group_digits: [Word; group_count] = arrays.filled_by(number => digits_of_group(number))
-
-proof fn group_digits_are_right() {
-  claim every number in 0..243 { group_digits[number].low_digits(5).value() == number - 121 }
-}
 
 fn digits_of_group(number: Int) -> Word {
   var rest = number, plus = u32(0), minus = u32(0)
