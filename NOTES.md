@@ -14,3 +14,10 @@ SPEC.md invents a machine and gives none of its numbers. These are the choices t
 5. Adding and multiplying lose nothing: what doesn't fit in the word is in the carry digit or the high word.
 6. The machine runs what's in its memory now, and gives the same registers, carry and cycle count whether I step it or run it.
 7. No program can crash or hang the program that's running it.
+
+## Other rules
+- If a program has several faults, `load` reports too little room first, then the first bad byte, and then a word that's cut short. An empty program loads, and changes nothing.
+- `load` doesn't move the counter, which starts at 0. A program that's loaded elsewhere needs a `jump_to`.
+- An address never wraps. The instruction at 3,280 runs, and if it doesn't jump, the counter is then 3,281 and the next step is a fault.
+- A machine only finds a halt by stepping on it, so `run(0)` always returns `:paused`.
+- `Word.parse` accepts leading zeros, up to 30 digits in all, and no spaces.

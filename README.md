@@ -1,3 +1,88 @@
 # ternary
 
-An invented computer whose digits are minus one, zero and one, as a Stet package. SPEC.md describes it.
+An invented computer whose digits are minus one, zero and one, as a Stet package. It has 30-digit words, 27 registers, 6,561 words of memory and three-way branches. You can also use its words by themselves.
+
+Add it to a project with `stet add DIR club/ternary`, where DIR is this folder. This program adds up 1 to 100:
+
+```stet
+import club/ternary { Machine }
+
+fn main() {
+  bytes = ternary.assemble([
+    :set(1, :constant(100)),  // 0: register 1 counts down
+    :add(2, 2, :register(1)),  // 1: register 2 is the total
+    :add(1, 1, :constant(-1)),  // 2
+    :branch(1, 4, 4, 1),  // 3: to 4 if it's minus, 4 if it's zero and 1 if it's plus
+    :halt,  // 4
+  ])
+
+  var machine = Machine.new()
+  machine.load(bytes)
+  stop = machine.run(1000)
+  total = machine.register(2)
+  Console.print("{stop}: {total} is {total.to_int()}, in {machine.cycles} cycles")
+}
+```
+It prints `halted: +-+0-+00+ is 5050, in 301 cycles`. demo/main.stet is a longer one, which `stet build demo/main.stet -o tmp/demo && tmp/demo` builds and runs.
+
+## Words
+A `Word` is two bit masks, `plus` and `minus`, and holds any number within ±102,945,566,047,324. It prints highest digit first, so 5, which is 9 − 3 − 1, is `+--`.
+
+| To | Call |
+|-|-|
+| Make one | `Word.zero()` or `Word(5)`. For input, `Word.of(n)`, `Word.parse("+--")` and `Word.from_masks(plus, minus)` return none if it's no word |
+| Read one | `to_int()`, `digit(position)`, `sign()`, `compare(other)` |
+| Do arithmetic | `negate()`. `add(other, carry)` and `subtract(other)` give a `word` and a `carry`, and `multiply(other)` gives a `low` and a `high` word |
+| Shift | `shift_left(places)` loses the digits that leave the word. `shift_right(places)` gives the nearest integer |
+| Combine digits in pairs | `min_digits` ("and"), `max_digits` ("or"), `add_digits` (with no carries), `multiply_digits` |
+| Pack | `ternary.pack(words)`, `ternary.unpack(bytes)` |
+
+A packed word is six bytes, lowest digits first. Each byte is the value of five digits plus 121, so 243 to 255 are rejected. There's no checksum.
+
+## The machine
+Registers are numbered −13 to 13, and addresses −3,280 to 3,280. Code and data share the memory, so a program can rewrite itself. Everything starts as zero, and no register is special.
+
+| Call | What it does |
+|-|-|
+| `load(bytes, at: 0)` | Copies packed words into memory, and leaves the rest of the machine alone. It fails on a bad byte, a word that's cut short, or too little room |
+| `run(max_steps)`, `step()` | Runs at most that many instructions, or one, and returns `:halted` or `:paused`. A halt is a step, and the counter stays on it |
+| `register(r)`, `read(address)`, `counter`, `carry`, `cycles` | Read its state |
+| `set_register(r, word)`, `write(address, word)`, `jump_to(address)` | Change it |
+
+A run fails with `:bad_instruction(word)` on a word that's no instruction, and with `:bad_address(n)` if the program reaches outside memory or runs off its end. The counter stays where the fault was.
+
+Below, a and b are registers. x is `:constant(n)` within ±1,743,392,200, `:register(r)` or `:negated(r)`. So to subtract, add a negated register, and to negate or for "not", set from one.
+
+| Opcode | Instruction | Effect | Cycles |
+|-:|-|-|-:|
+| 0 | `:halt` | Stops | 0 |
+| 1 | `:set(a, x)` | a = x | 1 |
+| 2 | `:add(a, b, x)` | a = b + x, and the 31st digit goes in the carry | 1 |
+| 3 | `:add_with_carry(a, b, x)` | The same, of b + x + carry. Only these two change the carry | 1 |
+| 4 | `:read_carry(a)` | a = carry | 1 |
+| 5 | `:compare(a, b, x)` | a = the sign of b − x, which can't overflow | 1 |
+| 6, 7 | `:multiply(a, b, x)`, `:multiply_high(a, b, x)` | a = the low or the high word of b × x | 4 |
+| 8 | `:shift(a, b, x)` | a = b shifted left by x digits, or right if x is negative | 1 |
+| 9 to 12 | `:min_digits(a, b, x)`, `:max_digits`, `:add_digits`, `:multiply_digits` | a = b and x, combined digit by digit | 1 |
+| −1, −2 | `:load(a, b, x)`, `:store(a, b, x)` | Reads a from, or writes it to, the address b + x | 2 |
+| −3 | `:branch(a, minus, zero, plus)` | Goes to one of three addresses, by a's highest nonzero digit | 1 |
+| −4 | `:jump(x)` | Goes to x | 1 |
+| −5 | `:call(a, x)` | Goes to x, with the address to return to in a | 1 |
+
+`instruction.encode()` and `Instruction.decode(word)` convert to and from a word. From its highest digit, that's the opcode (3 digits), a (3), b (3), x's mode (1) and x's number (20). The mode is 0 for a constant, 1 for a register and −1 for a negated one. A branch has three 8-digit addresses after a. Unused fields have to be zero.
+
+bench/main.stet measures the speed. On one core of a shared server, its loops ran 150 to 250 million instructions a second, and about 70 million for the one that multiplies.
+
+## What's proved
+- A word's masks never overlap, and `Word(n)` and `to_int()` agree with what its digits are worth.
+- Negating any word is exact, and never overflows.
+- `shift_right` gives the nearest integer to the divided value, for any number of places.
+- `add` and `subtract` are exact, counting the carry.
+- `sign` is the highest nonzero digit and the sign of the value, and a branch goes to the address for that sign.
+- `unpack` and `load` fail exactly when there's a byte above 242 or a word that's cut short, or for `load`, too little room. A load that fails changes nothing, and nor does an instruction that faults.
+- The machine's cache of decoded instructions always agrees with its memory.
+- A run ends and allocates nothing, and no program can make it index out of range or overflow. It would panic once it had counted 2^63 cycles.
+
+The rest is only tested, against versions that use ordinary integers or one digit at a time, and on cases worked by hand. That's multiplication, comparison, left shifts, logic, text, which words the bytes stand for and where they're loaded, how instructions are encoded, what each one other than a branch does, and the counts of steps and cycles.
+
+A register, an address or a number that you pass is checked at run time unless the compiler can prove it, and panics if it's out of range, as does a negative count of steps or places. For input, `Register.of(n)`, `Address.of(n)` and `Constant.of(n)` return none instead.
