@@ -1,5 +1,4 @@
 // The processor and its memory.
-import hint
 import ./instruction {
   Address, Instruction, Operand, Register, max_address, max_register, operand_size,
 }
@@ -172,7 +171,6 @@ const memory_cycles = 2
 const multiply_cycles = 4
 
 fn Machine.decode(edit self, address: Address) {
-  hint.no_inline()
   @decoded[address + max_address] = Instruction.decode(@read(address))
 }
 

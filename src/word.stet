@@ -1,6 +1,5 @@
 // A word of 30 balanced ternary digits, held as two bit masks.
 
-import arrays
 import ./meaning { worth }
 import ./wide { Wide }
 
@@ -224,11 +223,14 @@ pub const groups_per_word = word_size / group_size
 
 // The numbers of a word's groups, lowest first.
 internal inline fn Word.groups(self) -> [u8; groups_per_word] {
-  arrays.filled_by(group => {
+  var numbers = [u8(0); groups_per_word]
+  for group in 0..groups_per_word {
     plus = (@plus >> (group * group_size)) & 0b11111
     minus = (@minus >> (group * group_size)) & 0b11111
-    u8(Int(ten_bit_values[plus]) - ten_bit_values[minus] + group_count / 2)
-  })
+    numbers[group] = u8(Int(ten_bit_values[plus]) - ten_bit_values[minus] + group_count / 2)
+  }
+
+  numbers
 }
 
 internal inline fn Word.from_groups(numbers: [u8]) -> Word {
@@ -271,7 +273,7 @@ inline fn Word.append_group(self, number: u8) -> Word {
   Word { plus: shifted.plus | group.plus, minus: shifted.minus | group.minus }
 }
 
-const group_digits: [Word; group_count] = arrays.filled_by(number => digits_of_group(number))
+const group_digits: List<Word> = List.filled_by(group_count, number => digits_of_group(number))
 
 fn digits_of_group(number: Int) -> Word {
   var rest = number, plus = u32(0), minus = u32(0)
@@ -298,7 +300,7 @@ fn mask_value(mask: u32) -> Int {
   low + middle * 59_049 + high * (59_049 * 59_049)
 }
 
-const ten_bit_values: [u16; 1024] = arrays.filled_by(bits => ten_bit_value(bits))
+const ten_bit_values: List<u16> = List.filled_by(1024, bits => ten_bit_value(bits))
 
 proof fn ten_bit_values_are_right() {
   claim every bits in 0..1024 { ten_bit_values[bits] == worth(bits) }
