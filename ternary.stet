@@ -40,7 +40,12 @@ pub const max_address = instruction.max_address
 pub fn pack(words: [Word]) -> List<u8> { packing.pack(words) }
 
 // Undoes `pack`. It fails on a byte that encodes no digits, and on a word that's cut short.
-pub fn unpack(bytes: [u8]) -> List<Word> fails PackingError { packing.unpack(bytes) }
+pub fn unpack(bytes: [u8]) -> List<Word> fails PackingError {
+  claim fails == (bytes.any(byte => byte > 242) or bytes.size % 6 != 0)
+  claim if fails error { packing.is_first_error(error, bytes) }
+
+  packing.unpack(bytes)
+}
 
 // Turns instructions into a packed program.
 pub fn assemble(program: [Instruction]) -> List<u8> { pack(program.map(each => each.encode())) }

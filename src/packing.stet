@@ -24,6 +24,7 @@ pub fn pack(words: [Word]) -> List<u8> {
 
 pub fn unpack(bytes: [u8]) -> List<Word> fails PackingError {
   claim fails == (bytes.any(byte => byte > 242) or bytes.size % 6 != 0)
+  claim if fails error { is_first_error(error, bytes) }
   claim if succeeds { result.size * 6 == bytes.size }
 
   if bytes.find_where(byte => byte >= group_count) is some(offset) { fail :bad_byte(offset) }
@@ -34,4 +35,16 @@ pub fn unpack(bytes: [u8]) -> List<Word> fails PackingError {
     start = index * groups_per_word
     Word.from_groups(bytes[start..start + groups_per_word])
   })
+}
+
+// Whether this is the error to report: the first bad byte, or else a word that's cut short.
+pub spec fn is_first_error(error: PackingError, bytes: [u8]) -> Bool {
+  match error {
+    :bad_byte(offset) => {
+      offset < bytes.size and bytes[offset] > 242 and every i in 0..offset { bytes[i] <= 242 }
+    }
+    :incomplete_word(offset) => {
+      offset % 6 == 0 and 0 < bytes.size - offset < 6 and bytes.all(byte => byte <= 242)
+    }
+  }
 }
