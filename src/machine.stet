@@ -71,6 +71,19 @@ pub fn Machine.load(edit self, bytes: [u8], at: Address = 0) fails PackingError 
     == (bytes.any(byte => byte > 242) or bytes.size % 6 != 0 or at + bytes.size / 6 > 3281)
   claim if fails { identical(self, old self) }
 
+  // Too little room is reported before anything else, and part of a word needs room too.
+  claim if bytes.size > 6 * (3281 - at) {
+    fails TooLarge(error) and error.room == 3281 - at
+  } else {
+    succeeds or (fails PackingError(error) and packing.is_first_error(error, bytes))
+  }
+
+  // Only memory changes, and only where the words go.
+  claim identical(self, Machine { ..old self, memory: @memory, decoded: @decoded })
+  claim every address: Address {
+    at <= address < at + bytes.size / 6 or @read(address) == (old self).read(address)
+  }
+
   room = max_address + 1 - at
   if bytes.size > room * groups_per_word { fail TooLarge { room } }
   for index, word in packing.unpack(bytes) { @write(at + index, word) }

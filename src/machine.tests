@@ -27,6 +27,33 @@ test "a program that's rejected isn't loaded in part" {
   expect machine == Machine.new()
 }
 
+test "too little room is reported first, then a bad byte, then a word that's cut short" {
+  var machine = Machine.new()
+  cut_short = List.filled(each(7..12), u8(121))
+  expect machine.load(cut_short, at: 3280) fails TooLarge { room: 1 }
+  expect machine.load(cut_short, at: 3279) fails PackingError.incomplete_word(6)
+
+  var damaged = copy cut_short
+  damaged[6] = 243
+  expect machine.load(damaged, at: 3280) fails TooLarge { room: 1 }
+  expect machine.load(damaged, at: 3279) fails PackingError.bad_byte(6)
+}
+
+test "a load in the middle of a run leaves the registers, counter, carry and cycles alone" {
+  var machine = loaded([:multiply(2, 1, :constant(-1)), :add(1, 1, :constant(1)), :read_carry(3)])
+  machine.set_register(1, Word(largest))
+  expect machine.run(2) == :paused
+
+  before = copy machine
+  machine.load([], at: each(-3280, 0, 3280))
+  expect machine == before
+
+  machine.load(pack([Instruction.set(4, :constant(7)).encode()]), at: 3)
+  expect machine.registers == before.registers
+  expect machine.counter == 2 and machine.carry == 1 and machine.cycles == 5
+  expect machine.run(9) == :halted and machine.values([3, 4]) == [1, 7]
+}
+
 fn loaded(program: [Instruction]) -> Machine {
   var machine = Machine.new()
   machine.load(pack(program.map(instruction => instruction.encode())))
