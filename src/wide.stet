@@ -22,6 +22,9 @@ pub inline fn Wide.add_digits(self, other: Wide) -> Wide {
 pub inline fn Wide.add(self, other: Wide, carry: Int = 0) -> Wide {
   proved require -1 <= carry <= 1
   claim if @fits_in(62) and other.fits_in(62) { result.value() == @value() + other.value() + carry }
+  claim every size in 0..62 {
+    if @fits_in(size) and other.fits_in(size) { result.fits_in(size + 1) }
+  } by bits
 
   carries = @carries(other, carry)
   total = @add_digits(other).add_digits(carries)
@@ -57,25 +60,63 @@ inline fn Wide.carries(self, other: Wide, carry: Int) -> Wide {
 
 // Long multiplication, with one whole-word addition for each nonzero digit of the multiplier.
 pub fn Wide.multiply(self, multiplier: Wide) -> Wide {
+  proved require @fits_in(30), multiplier.fits_in(30)
+  claim result.value() == @value() * multiplier.value()
+  claim result.fits_in(60)
+
   var total = Wide { plus: 0, minus: 0 }, remaining = multiplier.plus | multiplier.minus
+  spec var done = 0
   while remaining != 0 {
+    // The total is the product with the multiplier's lowest `done` digits.
+    invariant 0 <= done <= 30 and total.fits_in(30 + done)
+    invariant remaining == (multiplier.plus | multiplier.minus) & ~low_bits(done)
+    invariant total.value() == @value() * multiplier.value_below(done)
     decreases remaining
 
     position = remaining.trailing_zeros()
+    proof zeros_add_nothing(multiplier, done, remaining)
+    proof highest_digit_splits(multiplier, position)
     total = total.add(@partial_product(multiplier, position))
     remaining &= remaining - 1
+    spec done = position + 1
   }
 
+  prove multiplier.plus & low_bits(done) == multiplier.plus by bits
+  prove multiplier.minus & low_bits(done) == multiplier.minus by bits
   total
 }
 
 // The product with one nonzero digit of the multiplier. It's negated without a branch, which random
 // digits would make hard to predict.
 inline fn Wide.partial_product(self, multiplier: Wide, position: Int) -> Wide {
-  require 0 <= position < 64
+  proved require 0 <= position < 30, @fits_in(30), multiplier.digit(position) != 0
+  claim result.value() == @value() * multiplier.digit(position) * 3.power(position)
+  claim result.fits_in(30 + position) by bits
 
   flips = (@plus | @minus) & (0 -% ((multiplier.minus >> position) & 1))
-  Wide { plus: (@plus ^ flips) <<% position, minus: (@minus ^ flips) <<% position }
+  signed = Wide { plus: @plus ^ flips, minus: @minus ^ flips }
+  prove signed.value() == @value() * multiplier.digit(position) by {
+    prove if multiplier.digit(position) > 0 {
+      signed.plus == @plus and signed.minus == @minus
+    } by bits
+
+    prove if multiplier.digit(position) < 0 {
+      signed.plus == @minus and signed.minus == @plus
+    } by bits
+
+    cases multiplier.digit(position) > 0
+  }
+
+  signed.shift_left(position)
+}
+
+inline fn Wide.shift_left(self, places: Int) -> Wide {
+  proved require 0 <= places < 30, @fits_in(30)
+  claim result.value() == @value() * 3.power(places)
+
+  proof shift_scales(@plus, places)
+  proof shift_scales(@minus, places)
+  Wide { plus: @plus <<% places, minus: @minus <<% places }
 }
 
 // The rest is for proofs.
@@ -122,4 +163,63 @@ proof fn columns_add_up(a: Wide, b: Wide, carries: Wide, total: Wide, from: Int)
     lowest_digit_splits(b, from)      // The same for b,
     lowest_digit_splits(total, from)  // and for the total.
   }
+}
+
+spec fn low_bits(count: Int) -> u64 {
+  if 0 <= count < 64 { (u64(1) <<% count) -% 1 } else { 0 }
+}
+
+// What the lowest i digits are worth.
+spec fn Wide.value_below(self, i: Int) -> Int {
+  worth(@plus & low_bits(i)) - worth(@minus & low_bits(i))
+}
+
+proof fn shift_scales(mask: u64, places: Int) {
+  require mask >> 30 == 0, 0 <= places < 30
+  claim worth(mask <<% places) == worth(mask) * 3.power(places)
+
+  prove (mask <<% places) >> places == mask by bits
+  prove (mask <<% places) & low_bits(places) == 0 by bits
+
+  mask_splits(mask <<% places, places)
+}
+
+proof fn mask_splits(mask: u64, places: Int) {
+  require 0 <= places < 64
+  claim worth(mask) == worth(mask & low_bits(places)) + 3.power(places) * worth(mask >> places)
+
+  meaning.worth_splits(mask, places)
+}
+
+proof fn highest_bit_splits(mask: u64, i: Int) {
+  require 0 <= i < 30
+  claim worth(mask & low_bits(i + 1))
+    == worth(mask & low_bits(i)) + 3.power(i) * Int((mask >> i) & 1)
+
+  mask_splits(mask & low_bits(i + 1), i)
+  prove mask & low_bits(i + 1) & low_bits(i) == mask & low_bits(i) by bits
+  prove (mask & low_bits(i + 1)) >> i == (mask >> i) & 1 by bits
+  prove worth((mask >> i) & 1) == (mask >> i) & 1
+}
+
+proof fn highest_digit_splits(wide: Wide, i: Int) {
+  require 0 <= i < 30
+  claim wide.value_below(i + 1) == wide.value_below(i) + wide.digit(i) * 3.power(i)
+
+  highest_bit_splits(wide.plus, i)
+  highest_bit_splits(wide.minus, i)
+}
+
+// The digits between `done` and the next nonzero one can be skipped.
+proof fn zeros_add_nothing(wide: Wide, done: Int, remaining: u64) {
+  require wide.fits_in(30), 0 <= done <= 30
+  require remaining != 0, remaining == (wide.plus | wide.minus) & ~low_bits(done)
+
+  spec next = remaining.trailing_zeros()
+  claim done <= next < 30 and wide.digit(next) != 0 by bits
+  claim remaining & (remaining -% 1) == (wide.plus | wide.minus) & ~low_bits(next + 1) by bits
+  claim wide.value_below(next) == wide.value_below(done)
+
+  prove wide.plus & low_bits(next) == wide.plus & low_bits(done) by bits
+  prove wide.minus & low_bits(next) == wide.minus & low_bits(done) by bits
 }

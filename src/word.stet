@@ -118,12 +118,14 @@ pub fn Word.subtract(self, other: Word) -> Sum {
 pub data Product { low: Word, high: Word }
 
 pub fn Word.multiply(self, other: Word) -> Product {
-  tested claim result.low.value() + result.high.value() * 3.power(30) == @value() * other.value()
+  claim result.low.value() + result.high.value() * 3.power(30) == @value() * other.value()
 
   // Each nonzero digit of the multiplier takes an addition, so use the word that has fewer.
   is_sparser = (@plus | @minus).count_ones() < (other.plus | other.minus).count_ones()
   (dense, sparse) = if is_sparser { (other, self) } else { (self, other) }
   total = dense.widen().multiply(sparse.widen())
+  proof meaning.worth_splits(total.plus, 30)
+  proof meaning.worth_splits(total.minus, 30)
   Product { low: word_at(total, 0), high: word_at(total, word_size) }
 }
 
