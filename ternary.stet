@@ -37,12 +37,17 @@ pub const max_value = word.max_value
 pub const max_address = instruction.max_address
 
 // Packs words five digits to a byte, and so six bytes to a word.
-pub fn pack(words: [Word]) -> List<u8> { packing.pack(words) }
+pub fn pack(words: [Word]) -> List<u8> {
+  claim packing.encodes(result, words)
+
+  packing.pack(words)
+}
 
 // Undoes `pack`. It fails on a byte that encodes no digits, and on a word that's cut short.
 pub fn unpack(bytes: [u8]) -> List<Word> fails PackingError {
   claim fails == (bytes.any(byte => byte > 242) or bytes.size % 6 != 0)
   claim if fails error { packing.is_first_error(error, bytes) }
+  claim if succeeds { packing.encodes(bytes, result) }
 
   packing.unpack(bytes)
 }

@@ -78,6 +78,10 @@ pub fn Machine.load(edit self, bytes: [u8], at: Address = 0) fails PackingError 
     succeeds or (fails PackingError(error) and packing.is_first_error(error, bytes))
   }
 
+  claim if succeeds {
+    every i in 0..bytes.size / 6 { @read(at + i).value() == packing.packed_value(bytes, i) }
+  }
+
   // Only memory changes, and only where the words go.
   claim identical(self, Machine { ..old self, memory: @memory, decoded: @decoded })
   claim every address: Address {

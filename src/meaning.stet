@@ -35,3 +35,19 @@ pub proof fn worth_rises(smaller: Int, larger: Int) {
 
   if smaller / 2 < larger / 2 { worth_rises(smaller / 2, larger / 2) }
 }
+
+// Two pairs of masks that stand for one number are the same. The lowest digits have to agree, since
+// the rest is a multiple of three.
+pub proof fn masks_are_unique(plus: u32, minus: u32, other_plus: u32, other_minus: u32) {
+  require plus & minus == 0, other_plus & other_minus == 0
+  require worth(plus) - worth(minus) == worth(other_plus) - worth(other_minus)
+  claim plus == other_plus and minus == other_minus
+  decreases plus + minus + other_plus + other_minus
+
+  if plus + minus + other_plus + other_minus > 0 {
+    prove plus % 2 + minus % 2 <= 1 and (plus / 2) & (minus / 2) == 0 by bits
+    prove other_plus % 2 + other_minus % 2 <= 1
+      and (other_plus / 2) & (other_minus / 2) == 0 by bits
+    masks_are_unique(plus / 2, minus / 2, other_plus / 2, other_minus / 2)
+  }
+}

@@ -21,6 +21,13 @@ Word is Equal
 // The number that the digits stand for. The claims below are in terms of this.
 pub spec fn Word.value(self) -> Int { worth(@plus) - worth(@minus) }
 
+// Each number has just one word, so a claim that gives a word's value gives all its digits.
+pub proof fn value_decides_digits(a: Word, b: Word) {
+  claim if a.value() == b.value() { a == b }
+
+  if a.value() == b.value() { meaning.masks_are_unique(a.plus, a.minus, b.plus, b.minus) }
+}
+
 pub fn Word.zero() -> Word { Word { plus: 0, minus: 0 } }
 
 // Returns none if the masks overlap, or have a bit beyond the word's digits.
@@ -225,14 +232,42 @@ pub const groups_per_word = word_size / group_size
 
 // The numbers of a word's groups, lowest first.
 internal inline fn Word.groups(self) -> [u8; groups_per_word] {
+  claim every number in result { number < group_count }
+  claim groups_value(result, 0) == @value()
+
   var numbers = [u8(0); groups_per_word]
   for group in 0..groups_per_word {
-    plus = (@plus >> (group * group_size)) & 0b11111
-    minus = (@minus >> (group * group_size)) & 0b11111
-    numbers[group] = u8(Int(ten_bit_values[plus]) - ten_bit_values[minus] + group_count / 2)
+    invariant every i in 0..group {
+      numbers[i] < group_count
+        and @value_from(5 * i) == numbers[i] - 121 + 243 * @value_from(5 * i + 5)
+    }
+
+    numbers[group] = @group_at(group * group_size)
   }
 
+  prove groups_value(numbers, 0) == @value() by { unfold groups_value(numbers, 0) 7 }
   numbers
+}
+
+// The number of the five digits that begin at a position.
+inline fn Word.group_at(self, position: Int) -> u8 {
+  proved require 0 <= position <= word_size - group_size
+  claim result < group_count
+  claim @value_from(position) == result - 121 + 243 * @value_from(position + 5)
+
+  plus = (@plus >> position) & 0b11111
+  minus = (@minus >> position) & 0b11111
+  proof ten_bit_values_are_right()
+  prove @plus >> (position + 5) == (@plus >> position) / 32 by bits
+  prove @minus >> (position + 5) == (@minus >> position) / 32 by bits
+  proof meaning.worth_splits(@plus >> position, group_size)
+  proof meaning.worth_splits(@minus >> position, group_size)
+  u8(Int(ten_bit_values[plus]) - ten_bit_values[minus] + group_count / 2)
+}
+
+// What the digits from a position up would be worth as a word of their own.
+spec fn Word.value_from(self, position: Int) -> Int {
+  if 0 <= position <= 30 { worth(@plus >> position) - worth(@minus >> position) } else { 0 }
 }
 
 internal inline fn Word.from_groups(numbers: [u8]) -> Word {
