@@ -79,6 +79,7 @@ bench/main.stet measures the speed. On one core of a shared server, its loops ra
 - `shift_right` gives the nearest integer to the divided value, for any number of places.
 - `add` and `subtract` are exact, counting the carry.
 - `multiply` is exact, counting the high word.
+- `compare` orders words by value, `shift_left` multiplies by a power of three modulo 3^30, and the four kinds of logic give the right digit in every position.
 - `sign` is the highest nonzero digit and the sign of the value, and a branch goes to the address for that sign.
 - `unpack` and `load` fail exactly when there's a byte above 242 or a word that's cut short, or for `load`, too little room. They report the error that NOTES.md puts first, with the right offset or room.
 - A load that fails changes nothing, and nor does an instruction that faults. A load that succeeds changes only the addresses that it fills.
@@ -86,6 +87,6 @@ bench/main.stet measures the speed. On one core of a shared server, its loops ra
 - The machine's cache of decoded instructions always agrees with its memory.
 - A run ends and allocates nothing, and no program can make it index out of range or overflow. It would panic once it had counted 2^63 cycles.
 
-The rest is only tested, against versions that use ordinary integers or one digit at a time, and on cases worked by hand. That's comparison, left shifts, logic, text, how instructions are encoded, what each one other than a branch does, and the counts of steps and cycles.
+The rest is only tested, against versions that use ordinary integers or one digit at a time, and on cases worked by hand. That's text, how instructions are encoded, what each one other than a branch does, and the counts of steps and cycles.
 
 A register, an address or a number that you pass is checked at run time unless the compiler can prove it, and panics if it's out of range, as does a negative count of steps or places. For input, `Register.of(n)`, `Address.of(n)` and `Constant.of(n)` return none instead.

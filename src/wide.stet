@@ -1,6 +1,6 @@
 // The adder. It works on 64 digits at once, which leaves room for a word's carry, and for the whole
 // product of two words.
-import ./meaning { worth }
+import ./meaning { low_bits, worth }
 
 // The masks mean what a Word's do.
 pub type Wide { pub readonly plus: u64, pub readonly minus: u64 }
@@ -114,8 +114,8 @@ inline fn Wide.shift_left(self, places: Int) -> Wide {
   proved require 0 <= places < 30, @fits_in(30)
   claim result.value() == @value() * 3.power(places)
 
-  proof shift_scales(@plus, places)
-  proof shift_scales(@minus, places)
+  proof meaning.shift_scales(@plus, places)
+  proof meaning.shift_scales(@minus, places)
   Wide { plus: @plus <<% places, minus: @minus <<% places }
 }
 
@@ -165,49 +165,17 @@ proof fn columns_add_up(a: Wide, b: Wide, carries: Wide, total: Wide, from: Int)
   }
 }
 
-spec fn low_bits(count: Int) -> u64 {
-  if 0 <= count < 64 { (u64(1) <<% count) -% 1 } else { 0 }
-}
-
 // What the lowest i digits are worth.
 spec fn Wide.value_below(self, i: Int) -> Int {
   worth(@plus & low_bits(i)) - worth(@minus & low_bits(i))
-}
-
-proof fn shift_scales(mask: u64, places: Int) {
-  require mask >> 30 == 0, 0 <= places < 30
-  claim worth(mask <<% places) == worth(mask) * 3.power(places)
-
-  prove (mask <<% places) >> places == mask by bits
-  prove (mask <<% places) & low_bits(places) == 0 by bits
-
-  mask_splits(mask <<% places, places)
-}
-
-proof fn mask_splits(mask: u64, places: Int) {
-  require 0 <= places < 64
-  claim worth(mask) == worth(mask & low_bits(places)) + 3.power(places) * worth(mask >> places)
-
-  meaning.worth_splits(mask, places)
-}
-
-proof fn highest_bit_splits(mask: u64, i: Int) {
-  require 0 <= i < 30
-  claim worth(mask & low_bits(i + 1))
-    == worth(mask & low_bits(i)) + 3.power(i) * Int((mask >> i) & 1)
-
-  mask_splits(mask & low_bits(i + 1), i)
-  prove mask & low_bits(i + 1) & low_bits(i) == mask & low_bits(i) by bits
-  prove (mask & low_bits(i + 1)) >> i == (mask >> i) & 1 by bits
-  prove worth((mask >> i) & 1) == (mask >> i) & 1
 }
 
 proof fn highest_digit_splits(wide: Wide, i: Int) {
   require 0 <= i < 30
   claim wide.value_below(i + 1) == wide.value_below(i) + wide.digit(i) * 3.power(i)
 
-  highest_bit_splits(wide.plus, i)
-  highest_bit_splits(wide.minus, i)
+  meaning.highest_bit_splits(wide.plus, i)
+  meaning.highest_bit_splits(wide.minus, i)
 }
 
 // The digits between `done` and the next nonzero one can be skipped.

@@ -97,8 +97,11 @@ spec fn Word.is_highest_nonzero(self, position: Int) -> Bool {
 
 // Returns the sign of the exact difference, even where that wouldn't fit in a word.
 pub fn Word.compare(self, other: Word) -> Digit {
+  claim (result > 0) == (@value() > other.value()) and (result < 0) == (@value() < other.value())
+
   higher = (@plus & ~other.plus) | (other.minus & ~@minus)
   lower = (other.plus & ~@plus) | (@minus & ~other.minus)
+  proof meaning.highest_difference_decides(@plus, @minus, other.plus, other.minus)
   Int(higher > lower) - Int(higher < lower)
 }
 
@@ -139,9 +142,29 @@ pub fn Word.multiply(self, other: Word) -> Product {
 // Multiplies by 3^places, and loses the digits that leave the word.
 pub fn Word.shift_left(self, places: Int) -> Word {
   require places >= 0
+  claim (@value() * 3.power(places) - result.value()) % 3.power(30) == 0
 
-  if places >= word_size { return Word.zero() }
+  if places >= word_size {
+    proof power_of_sum(3, 30, places - 30)
+    prove @value() * 3.power(places) == 3.power(30) * (@value() * 3.power(places - 30))
+    return Word.zero()
+  }
+
+  proof shift_loses_high_bits(@plus, places)
+  proof shift_loses_high_bits(@minus, places)
   Word { plus: (@plus <<% places) & all_digits, minus: (@minus <<% places) & all_digits }
+}
+
+proof fn shift_loses_high_bits(mask: u32, places: Int) {
+  require mask <= all_digits, 0 <= places < 30
+  claim worth(mask) * 3.power(places)
+    == worth((mask <<% places) & all_digits) + 3.power(30) * worth(mask >> (30 - places))
+
+  shifted = u64(mask) <<% places
+  meaning.shift_scales(mask, places)
+  meaning.worth_splits(shifted, 30)
+  prove shifted % (1 << 30) == (mask <<% places) & all_digits by bits
+  prove shifted / (1 << 30) == mask >> (30 - places) by bits
 }
 
 // Returns the nearest integer to the value divided by 3^places. The digits that are dropped add up
@@ -169,19 +192,29 @@ internal inline fn Word.low_digits(self, count: Int) -> Word {
 
 // The lower of each pair of digits. If minus one is false and zero is unknown, this is "and".
 pub fn Word.min_digits(self, other: Word) -> Word {
+  claim every i in 0..30 { result.digit(i) == min(@digit(i), other.digit(i)) } by bits
+
   Word { plus: @plus & other.plus, minus: @minus | other.minus }
 }
 
 // The higher of each pair of digits, which is "or".
 pub fn Word.max_digits(self, other: Word) -> Word {
+  claim every i in 0..30 { result.digit(i) == max(@digit(i), other.digit(i)) } by bits
+
   Word { plus: @plus | other.plus, minus: @minus & other.minus }
 }
 
 // The sum of each pair of digits, with no carries, so one and one make minus one.
-pub fn Word.add_digits(self, other: Word) -> Word { word_at(@widen().add_digits(other.widen()), 0) }
+pub fn Word.add_digits(self, other: Word) -> Word {
+  claim every i in 0..30 { @digit(i) + other.digit(i) - result.digit(i) is -3 | 0 | 3 } by bits
+
+  word_at(@widen().add_digits(other.widen()), 0)
+}
 
 // The product of each pair of digits. As a mask, `other` keeps, clears or negates each digit.
 pub fn Word.multiply_digits(self, other: Word) -> Word {
+  claim every i in 0..30 { result.digit(i) == @digit(i) * other.digit(i) } by bits
+
   Word {
     plus: (@plus & other.plus) | (@minus & other.minus),
     minus: (@plus & other.minus) | (@minus & other.plus),
