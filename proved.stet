@@ -1,6 +1,7 @@
 // Laws about several calls, made through the public module. This file is only here for its proofs.
+import ./src/instruction { decoding_undoes_encoding }
 import ./src/word { value_decides_digits }
-import ./ternary { Address, Machine, Word }
+import ./ternary { Address, Instruction, Machine, Word }
 
 pub fn pack_then_unpack(words: [Word]) -> List<Word> {
   claim succeeds and result == words
@@ -23,5 +24,19 @@ pub fn pack_then_load(edit machine: Machine, words: [Word], at: Address) {
   machine.load(ternary.pack(words), at)
   prove every i in 0..words.size { machine.read(at + i) == words[i] } by {
     value_decides_digits(machine.read(at + i), words[i])
+  }
+}
+
+// The machine finds the instructions that were assembled.
+pub fn assemble_then_load(edit machine: Machine, program: [Instruction], at: Address) {
+  claim succeeds == (at + program.size <= 3281)
+  claim if succeeds {
+    every i in 0..program.size { Instruction.decode(machine.read(at + i)) == program[i] }
+  }
+
+  machine.load(ternary.assemble(program), at)
+  prove every i in 0..program.size { Instruction.decode(machine.read(at + i)) == program[i] } by {
+    value_decides_digits(machine.read(at + i), program[i].encode())
+    decoding_undoes_encoding(program[i])
   }
 }

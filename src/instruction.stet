@@ -8,7 +8,7 @@
 //
 // A field that an instruction doesn't use has to be zero. So each instruction has just one word,
 // and a program that strays into its data is likely to be stopped there.
-import ./word { Word }
+import ./word { Word, field_splits, value_decides_digits }
 
 pub const max_register = 13
 pub const max_address = 3280
@@ -62,7 +62,7 @@ pub fn Instruction.encode(self) -> Word {
     :multiply_digits(a, b, x) => with_operand(12, a, b, x)
     :load(a, b, x) => with_operand(-1, a, b, x)
     :store(a, b, x) => with_operand(-2, a, b, x)
-    :branch(a, minus, zero, plus) => with_opcode(-3, a, (minus * 6561 + zero) * 6561 + plus)
+    :branch(a, minus, zero, plus) => with_targets(a, minus, zero, plus)
     :jump(x) => with_operand(-4, 0, 0, x)
     :call(a, x) => with_operand(-5, a, 0, x)
   }
@@ -108,13 +108,29 @@ inline fn with_opcode(opcode: Opcode, a: Register, rest: Int) -> Word {
 }
 
 fn with_operand(opcode: Opcode, a: Register, b: Register, x: Operand) -> Word {
+  claim field(result, 27, 3) == opcode and field(result, 24, 3) == a and field(result, 21, 3) == b
+  claim operand_of(result) == x
+
   (mode, number) = match x {
     :constant(value) => (0, value)
     :register(register) => (1, register)
     :negated(register) => (-1, register)
   }
 
-  with_opcode(opcode, a, (b * 3 + mode) * 3_486_784_401 + number)
+  word = with_opcode(opcode, a, (b * 3 + mode) * 3_486_784_401 + number)
+  proof fields_add_up(word)
+  word
+}
+
+fn with_targets(a: Register, minus: Address, zero: Address, plus: Address) -> Word {
+  claim field(result, 27, 3) == -3 and field(result, 24, 3) == a
+  claim field(result, 16, 8) == minus
+    and field(result, 8, 8) == zero
+    and field(result, 0, 8) == plus
+
+  word = with_opcode(-3, a, (minus * 6561 + zero) * 6561 + plus)
+  proof fields_add_up(word)
+  word
 }
 
 fn operand_of(word: Word) -> Operand? {
@@ -129,5 +145,55 @@ fn operand_of(word: Word) -> Operand? {
 fn target(word: Word, start: Size) -> Address { field(word, start, 8) }
 
 inline fn field(word: Word, start: Size, size: Int) -> Int {
+  proved require 0 <= size <= 30
+  claim never panics
+
   word.shift_right(start).low_digits(size).to_int()
+}
+
+// The rest is for proofs.
+
+pub proof fn decoding_undoes_encoding(instruction: Instruction) {
+  claim Instruction.decode(instruction.encode()) == instruction by {
+    fields_add_up(instruction.encode())
+    cases instruction
+  }
+}
+
+// No other word is taken for an instruction.
+pub proof fn encoding_undoes_decoding(word: Word) {
+  claim if Instruction.decode(word) is some(instruction) { instruction.encode() == word }
+
+  fields_add_up(word)
+  if Instruction.decode(word) is some(instruction) {
+    prove instruction.encode().value() == word.value() by { cases instruction }
+    value_decides_digits(instruction.encode(), word)
+  }
+}
+
+// A word is the sum of its fields, in either layout, and each is within its range.
+proof fn fields_add_up(word: Word) {
+  spec head = (field(word, 27, 3) * 27 + field(word, 24, 3)) * 3.power(24)
+  claim word.value()
+    == head + (field(word, 21, 3) * 3 + word.digit(20)) * 3.power(20) + field(word, 0, 20)
+  claim word.value()
+    == head + (field(word, 16, 8) * 6561 + field(word, 8, 8)) * 6561 + field(word, 0, 8)
+  claim field(word, 27, 3).abs() <= 13
+    and field(word, 24, 3).abs() <= 13
+    and field(word, 21, 3).abs() <= 13
+  claim field(word, 16, 8).abs() <= 3280
+    and field(word, 8, 8).abs() <= 3280
+    and field(word, 0, 8).abs() <= 3280
+  claim field(word, 0, 20).abs() <= max_constant
+
+  field_splits(word, 27, 3)
+  field_splits(word, 24, 3)
+  field_splits(word, 21, 3)
+  field_splits(word, 20, 1)
+  field_splits(word, 0, 20)
+  prove field(word, 20, 1) == word.digit(20)
+
+  field_splits(word, 16, 8)
+  field_splits(word, 8, 8)
+  field_splits(word, 0, 8)
 }

@@ -190,6 +190,24 @@ internal inline fn Word.low_digits(self, count: Int) -> Word {
   Word { plus: @plus & mask, minus: @minus & mask }
 }
 
+// The digits from `start` up are a field of `size` digits, and the rest scaled up.
+internal proof fn field_splits(word: Word, start: Int, size: Int) {
+  require start >= 0, size >= 0, start + size <= 30
+
+  spec field = word.shift_right(start).low_digits(size).value()
+  claim word.shift_right(start).value()
+    == field + 3.power(size) * word.shift_right(start + size).value()
+  claim -(3.power(size)) < 2 * field < 3.power(size)
+
+  upper = word.shift_right(start)
+  prove word.shift_right(start + size).plus == upper.plus >> size by bits
+  prove word.shift_right(start + size).minus == upper.minus >> size by bits
+  meaning.worth_splits(upper.plus, size)
+  meaning.worth_splits(upper.minus, size)
+  meaning.worth_is_bounded(upper.low_digits(size).plus, size)
+  meaning.worth_is_bounded(upper.low_digits(size).minus, size)
+}
+
 // The lower of each pair of digits. If minus one is false and zero is unknown, this is "and".
 pub fn Word.min_digits(self, other: Word) -> Word {
   claim every i in 0..30 { result.digit(i) == min(@digit(i), other.digit(i)) } by bits
