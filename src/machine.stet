@@ -1,4 +1,5 @@
 // The processor and its memory.
+import ./effects
 import ./instruction {
   Address, Instruction, Operand, Register, max_address, max_register, operand_size,
 }
@@ -126,12 +127,22 @@ pub fn Machine.run(edit self, max_steps: Int) -> Stop fails Fault {
 
 // Runs one instruction.
 pub inline fn Machine.step(edit self) -> Stop fails Fault {
-  claim if (old self).next_instruction() is some(:branch(a, minus, zero, plus)) {
+  claim if effects.next_instruction(old self) is some(:branch(a, minus, zero, plus)) {
     spec value = (old self).register(a).value()
     succeeds and @counter == if value < 0 { minus } else if value == 0 { zero } else { plus }
   }
 
+  claim succeeds == effects.can_step(old self)
+  claim if fails fault { effects.is_its_fault(old self, fault) }
   claim if fails { identical(self, Machine { ..old self, decoded: @decoded }) }
+  claim if succeeds and effects.next_instruction(old self) is some(ran) {
+    (result is :halted) == (ran is :halt)
+      and @counter == effects.next_counter(old self, ran)
+      and @cycles == old @cycles + effects.cycles(ran)
+      and (ran is :add(_, _, _) | :add_with_carry(_, _, _) or @carry == old @carry)
+      and effects.keeps_other_registers(old self, ran, self)
+      and every address: Address { @read(address) == effects.next_word(old self, ran, address) }
+  }
 
   here = address_of(@counter)
   if @decoded[here + max_address] is none { @decode(here) }
@@ -178,10 +189,6 @@ pub inline fn Machine.step(edit self) -> Stop fails Fault {
   @counter = next
   @cycles = @cycles.checked_add(cost) else panic("counting 2^63 cycles takes centuries")
   :paused
-}
-
-spec fn Machine.next_instruction(self) -> Instruction? {
-  if @counter <= max_address { Instruction.decode(@read(@counter)) } else { none }
 }
 
 const memory_cycles = 2

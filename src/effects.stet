@@ -1,0 +1,96 @@
+// README.md's table of instructions, in terms of numbers. `Machine.step` claims to follow it, and
+// none of it is compiled. It reads memory and not the cache, and shares no helper or constant with
+// `step`.
+import ./instruction { Address, Instruction, Operand, Register }
+import ./machine { Fault, Machine }
+import ./word { Word }
+
+// What memory holds at the counter, if that's an instruction.
+pub spec fn next_instruction(machine: Machine) -> Instruction? {
+  if machine.counter <= 3280 { Instruction.decode(machine.read(machine.counter)) } else { none }
+}
+
+spec fn value(machine: Machine, register: Register) -> Int { machine.register(register).value() }
+
+pub spec fn operand(machine: Machine, x: Operand) -> Int {
+  match x {
+    :constant(number) => number
+    :register(register) => value(machine, register)
+    :negated(register) => -value(machine, register)
+  }
+}
+
+// The address that an instruction works out, and then reads, writes or goes to.
+spec fn address(machine: Machine, instruction: Instruction) -> Int? {
+  match instruction {
+    :load(_, b, x) | :store(_, b, x) => value(machine, b) + operand(machine, x)
+    :jump(x) | :call(_, x) => operand(machine, x)
+    else => none
+  }
+}
+
+pub spec fn can_step(machine: Machine) -> Bool {
+  instruction = next_instruction(machine) else return false
+  -3280 <= (address(machine, instruction) else 0) <= 3280
+}
+
+// Whether this is the fault to report for a machine that can't step.
+pub spec fn is_its_fault(machine: Machine, fault: Fault) -> Bool {
+  if machine.counter > 3280 { return fault is :bad_address(3281) }
+  instruction = next_instruction(machine)
+    else return fault is :bad_instruction(word) and word == machine.read(machine.counter)
+
+  fault is :bad_address(number) and address(machine, instruction) == some(number)
+}
+
+pub spec fn next_counter(machine: Machine, instruction: Instruction) -> Int {
+  match instruction {
+    :halt => machine.counter
+    :branch(a, minus, zero, plus) => {
+      if value(machine, a) < 0 { minus } else if value(machine, a) == 0 { zero } else { plus }
+    }
+    :jump(x) | :call(_, x) => operand(machine, x)
+    else => machine.counter + 1
+  }
+}
+
+pub spec fn cycles(instruction: Instruction) -> Int {
+  match instruction {
+    :halt => 0
+    :load(_, _, _) | :store(_, _, _) => 2
+    :multiply(_, _, _) | :multiply_high(_, _, _) => 4
+    else => 1
+  }
+}
+
+// The register that an instruction writes.
+spec fn destination(instruction: Instruction) -> Register? {
+  match instruction {
+    :halt | :store(_, _, _) | :branch(_, _, _, _) | :jump(_) => none
+    :set(a, _) | :read_carry(a) | :call(a, _) | :load(a, _, _) => a
+    :add(a, _, _) | :add_with_carry(a, _, _) | :compare(a, _, _) => a
+    :multiply(a, _, _) | :multiply_high(a, _, _) | :shift(a, _, _) => a
+    :min_digits(a, _, _) | :max_digits(a, _, _) => a
+    :add_digits(a, _, _) | :multiply_digits(a, _, _) => a
+  }
+}
+
+pub spec fn keeps_other_registers(
+  before: Machine,
+  instruction: Instruction,
+  after: Machine,
+) -> Bool {
+  every register: Register {
+    destination(instruction) == some(register)
+      or after.register(register) == before.register(register)
+  }
+}
+
+// What an address holds once the instruction has run.
+pub spec fn next_word(machine: Machine, instruction: Instruction, at: Address) -> Word {
+  if instruction is :store(a, _, _) and address(machine, instruction) == some(at) {
+    machine.register(a)
+  } else {
+    machine.read(at)
+  }
+}
