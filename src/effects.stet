@@ -20,6 +20,14 @@ pub spec fn operand(machine: Machine, x: Operand) -> Int {
   }
 }
 
+pub spec fn operand_digits(machine: Machine, x: Operand) -> Word {
+  match x {
+    :constant(number) => Word(number)
+    :register(register) => machine.register(register)
+    :negated(register) => machine.register(register).negate()
+  }
+}
+
 // The address that an instruction works out, and then reads, writes or goes to.
 spec fn address(machine: Machine, instruction: Instruction) -> Int? {
   match instruction {
@@ -92,5 +100,68 @@ pub spec fn next_word(machine: Machine, instruction: Instruction, at: Address) -
     machine.register(a)
   } else {
     machine.read(at)
+  }
+}
+
+// Whether the destination holds what it should, and after an addition, the carry too.
+pub spec fn has_result(before: Machine, instruction: Instruction, after: Machine) -> Bool {
+  a = destination(instruction) else return true
+  answer = value(after, a)
+  digits = after.register(a)
+  match instruction {
+    :set(_, x) => answer == operand(before, x)
+    :add(_, b, x) => answer + after.carry * 3.power(30) == value(before, b) + operand(before, x)
+    :add_with_carry(_, b, x) => {
+      answer + after.carry * 3.power(30) == value(before, b) + operand(before, x) + before.carry
+    }
+    :read_carry(_) => answer == before.carry
+    :compare(_, b, x) => answer == max(-1, min(1, value(before, b) - operand(before, x)))
+    :multiply(_, b, x) => is_low_product(answer, value(before, b), operand(before, x))
+    :multiply_high(_, b, x) => is_high_product(answer, value(before, b), operand(before, x))
+    :shift(_, b, x) => is_shifted(answer, value(before, b), operand(before, x))
+    // The claims on these four methods say what each digit is.
+    :min_digits(_, b, x) => digits == before.register(b).min_digits(operand_digits(before, x))
+    :max_digits(_, b, x) => digits == before.register(b).max_digits(operand_digits(before, x))
+    :add_digits(_, b, x) => digits == before.register(b).add_digits(operand_digits(before, x))
+    :multiply_digits(_, b, x) => {
+      digits == before.register(b).multiply_digits(operand_digits(before, x))
+    }
+    :load(_, b, x) => {
+      from = value(before, b) + operand(before, x)
+      -3280 <= from <= 3280 and digits == before.read(from)
+    }
+    :call(_, _) => answer == before.counter + 1
+    :halt | :store(_, _, _) | :branch(_, _, _, _) | :jump(_) => true
+  }
+}
+
+// Only one value of a word differs from the number by a multiple of 3^30.
+spec fn is_low_word(answer: Int, number: Int) -> Bool { (number - answer) % 3.power(30) == 0 }
+
+// Whether the answer is the nearest integer to the number divided by 3^places.
+spec fn is_nearest(answer: Int, number: Int, places: Int) -> Bool {
+  -(3.power(places)) < 2 * (number - answer * 3.power(places)) < 3.power(places)
+}
+
+// These three are opaque, which keeps products of unknown numbers out of the proof of `step`.
+pub spec fn is_low_product(answer: Int, b: Int, x: Int) -> Bool {
+  opaque
+
+  is_low_word(answer, b * x)
+}
+
+pub spec fn is_high_product(answer: Int, b: Int, x: Int) -> Bool {
+  opaque
+
+  is_nearest(answer, b * x, 30)
+}
+
+pub spec fn is_shifted(answer: Int, number: Int, places: Int) -> Bool {
+  opaque
+
+  if places >= 0 {
+    is_low_word(answer, number * 3.power(places))
+  } else {
+    is_nearest(answer, number, -places)
   }
 }

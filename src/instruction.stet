@@ -171,6 +171,27 @@ pub proof fn encoding_undoes_decoding(word: Word) {
   }
 }
 
+// The machine takes a constant's digits straight from its instruction's word.
+pub proof fn constant_is_low_digits(word: Word) {
+  claim if Instruction.decode(word)?.operand() is some(:constant(number)) {
+    word.low_digits(operand_size) == Word(number)
+  }
+
+  fields_add_up(word)
+  value_decides_digits(word.low_digits(operand_size), Word(field(word, 0, operand_size)))
+}
+
+pub spec fn Instruction.operand(self) -> Operand? {
+  match self {
+    :halt | :read_carry(_) | :branch(_, _, _, _) => none
+    :jump(x) | :set(_, x) | :call(_, x) | :load(_, _, x) | :store(_, _, x) => x
+    :add(_, _, x) | :add_with_carry(_, _, x) | :compare(_, _, x) => x
+    :multiply(_, _, x) | :multiply_high(_, _, x) | :shift(_, _, x) => x
+    :min_digits(_, _, x) | :max_digits(_, _, x) => x
+    :add_digits(_, _, x) | :multiply_digits(_, _, x) => x
+  }
+}
+
 // A word is the sum of its fields, in either layout, and each is within its range.
 proof fn fields_add_up(word: Word) {
   spec head = (field(word, 27, 3) * 27 + field(word, 24, 3)) * 3.power(24)

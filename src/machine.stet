@@ -1,10 +1,11 @@
 // The processor and its memory.
 import ./effects
 import ./instruction {
-  Address, Instruction, Operand, Register, max_address, max_register, operand_size,
+  Address, Instruction, Operand, Register, constant_is_low_digits, max_address, max_register,
+  operand_size,
 }
 import ./packing { PackingError }
-import ./word { Digit, Word, groups_per_word }
+import ./word { Digit, Product, Word, groups_per_word, value_is_in_range }
 
 const register_count = 2 * max_register + 1
 const memory_size = 2 * max_address + 1
@@ -144,9 +145,14 @@ pub inline fn Machine.step(edit self) -> Stop fails Fault {
       and every address: Address { @read(address) == effects.next_word(old self, ran, address) }
   }
 
+  claim if succeeds and effects.next_instruction(old self) is some(ran) {
+    effects.has_result(old self, ran, self)
+  }
+
   here = address_of(@counter)
   if @decoded[here + max_address] is none { @decode(here) }
   instruction = @decoded[here + max_address] else fail :bad_instruction(@read(here))
+  proof constant_is_low_digits(@read(here))
   var next = here + 1, cost = 1
   match instruction {
     :halt => return :halted
@@ -158,11 +164,11 @@ pub inline fn Machine.step(edit self) -> Stop fails Fault {
       @set_register(a, Word.from_digit(@register(b).compare(@operand(x, here))))
     }
     :multiply(a, b, x) => {
-      @set_register(a, @register(b).multiply(@operand(x, here)).low)
+      @set_register(a, product(@register(b), @operand(x, here)).low)
       cost = multiply_cycles
     }
     :multiply_high(a, b, x) => {
-      @set_register(a, @register(b).multiply(@operand(x, here)).high)
+      @set_register(a, product(@register(b), @operand(x, here)).high)
       cost = multiply_cycles
     }
     :shift(a, b, x) => @set_register(a, shift(@register(b), @number(x)))
@@ -201,6 +207,10 @@ fn Machine.decode(edit self, address: Address) {
 // The operand of the instruction at an address. A constant's digits are already in that word, so
 // they needn't be converted.
 inline fn Machine.operand(self, operand: Operand, address: Address) -> Word {
+  proved require if operand is :constant(n) { @read(address).low_digits(operand_size) == Word(n) }
+  claim result == effects.operand_digits(self, operand)
+  claim result.value() == effects.operand(self, operand)
+
   match operand {
     :constant(_) => @read(address).low_digits(operand_size)
     :register(register) => @register(register)
@@ -210,6 +220,8 @@ inline fn Machine.operand(self, operand: Operand, address: Address) -> Word {
 
 // An operand's value, for use as an address or a count.
 inline fn Machine.number(self, operand: Operand) -> Int {
+  claim result == effects.operand(self, operand)
+
   match operand {
     :constant(value) => value
     :register(register) => @register(register).to_int()
@@ -223,7 +235,17 @@ inline fn Machine.add(edit self, a: Register, b: Register, x: Word, carry: Digit
   @carry = sum.carry
 }
 
+inline fn product(b: Word, x: Word) -> Product {
+  claim effects.is_low_product(result.low.value(), b.value(), x.value())
+  claim effects.is_high_product(result.high.value(), b.value(), x.value())
+
+  proof value_is_in_range(b.multiply(x).low)
+  b.multiply(x)
+}
+
 inline fn shift(word: Word, places: Int) -> Word {
+  claim effects.is_shifted(result.value(), word.value(), places)
+
   if places >= 0 { word.shift_left(places) } else { word.shift_right(-places) }
 }
 

@@ -21,6 +21,13 @@ Word is Equal
 // The number that the digits stand for. The claims below are in terms of this.
 pub spec fn Word.value(self) -> Int { worth(@plus) - worth(@minus) }
 
+pub proof fn value_is_in_range(word: Word) {
+  claim -(3.power(30)) < 2 * word.value() < 3.power(30)
+
+  meaning.worth_is_bounded(word.plus, 30)
+  meaning.worth_is_bounded(word.minus, 30)
+}
+
 // Each number has just one word, so a claim that gives a word's value gives all its digits.
 pub proof fn value_decides_digits(a: Word, b: Word) {
   claim if a.value() == b.value() { a == b }
@@ -52,6 +59,8 @@ pub fn Word.new(value: Value) -> Word {
 
 // A quicker `Word(digit)`.
 internal inline fn Word.from_digit(digit: Digit) -> Word {
+  claim result.value() == digit
+
   Word { plus: u32(Int(digit > 0)), minus: u32(Int(digit < 0)) }
 }
 
