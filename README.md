@@ -86,9 +86,10 @@ bench/main.stet measures the speed. On one core of a shared server, its loops ra
 - `pack`, `unpack` and `load` follow the format above. Packed words unpack to the same words, and load as the same words wherever there's room.
 - Every instruction decodes from its word, and no other word decodes to it. What `assemble` makes loads as the same instructions.
 - Each instruction does what the table says, in the cycles that it says, and changes nothing else. So the machine's own negation, shifts, sums and products are as exact as a word's. A step faults just when the table's instruction can't be run, and names the word or the address.
+- `run(n)` gives the same stop or fault as stepping n times or to a halt, and leaves the same machine.
 - The machine's cache of decoded instructions always agrees with its memory.
 - A run ends and allocates nothing, and no program can make it index out of range or overflow. It would panic once it had counted 2^63 cycles.
 
-The rest is only tested, against versions that use ordinary integers or one digit at a time, and on cases worked by hand. That's text, which number each opcode and mode has, and how a run counts its steps.
+The rest is only tested, against versions that use ordinary integers or one digit at a time, and on cases worked by hand. That's text, and which number each opcode and mode has.
 
 A register, an address or a number that you pass is checked at run time unless the compiler can prove it, and panics if it's out of range, as does a negative count of steps or places. For input, `Register.of(n)`, `Address.of(n)` and `Constant.of(n)` return none instead.

@@ -1,7 +1,7 @@
 // Laws about several calls, made through the public module. This file is only here for its proofs.
 import ./src/instruction { decoding_undoes_encoding }
 import ./src/word { value_decides_digits }
-import ./ternary { Address, Instruction, Machine, Word }
+import ./ternary { Address, Fault, Instruction, Machine, Stop, Word }
 
 pub fn pack_then_unpack(words: [Word]) -> List<Word> {
   claim succeeds and result == words
@@ -39,4 +39,16 @@ pub fn assemble_then_load(edit machine: Machine, program: [Instruction], at: Add
     value_decides_digits(machine.read(at + i), program[i].encode())
     decoding_undoes_encoding(program[i])
   }
+}
+
+// Stepping and running give the same stop or fault, and leave the same machine.
+pub fn step_by_step(edit machine: Machine, max_steps: Int) -> Stop fails Fault {
+  require max_steps >= 0
+  claim same as Machine.run
+
+  for _ in 0..max_steps {
+    if machine.step() is :halted { return :halted }
+  }
+
+  :paused
 }

@@ -1,6 +1,6 @@
 // Compares the package with a machine that holds ordinary integers, and calls none of its code.
 import random
-import ternary { Machine, Word }
+import ternary { Fault, Machine, Word }
 import /src/plain { Digits, digits_of, largest, split, value_of }
 
 type Model {
@@ -104,15 +104,32 @@ fn Model.run(edit self, max_steps: Int) -> Outcome {
   :paused
 }
 
+fn outcome_of_fault(fault: Fault) -> Outcome {
+  match fault {
+    :bad_instruction(word) => :bad_instruction(word.to_int())
+    :bad_address(address) => :bad_address(address)
+  }
+}
+
 fn outcome_of_run(edit machine: Machine, max_steps: Int) -> Outcome {
-  stop = machine.run(max_steps) catch fault {
-    return match fault {
-      :bad_instruction(word) => :bad_instruction(word.to_int())
-      :bad_address(address) => :bad_address(address)
-    }
+  stop = machine.run(max_steps) catch fault { return outcome_of_fault(fault) }
+  if stop is :halted { :halted } else { :paused }
+}
+
+fn outcome_of_steps(edit machine: Machine, max_steps: Int) -> Outcome {
+  for _ in 0..max_steps {
+    stop = machine.step() catch fault { return outcome_of_fault(fault) }
+    if stop is :halted { return :halted }
   }
 
-  if stop is :halted { :halted } else { :paused }
+  :paused
+}
+
+fn expect_same_state(machine: Machine, model: Model) {
+  expect machine.counter == model.counter
+  expect machine.carry == model.carry and machine.cycles == model.cycles
+  for r in -13..=13 { expect machine.register(r).to_int() == model.register(r) }
+  for address, value in model.memory { expect machine.read(address).to_int() == value }
 }
 
 fn within_reach(edit rng: random.Rng, reach: Int) -> Int { rng.below(2 * reach + 1) - reach }
@@ -138,7 +155,7 @@ fn random_instruction(edit rng: random.Rng) -> Int {
   head + (b * 3 + mode) * 3.pow(20) + within_reach(edit rng, reach)
 }
 
-test "random programs, run in pieces of any length, do what the model does" {
+test "random programs, stepped or run in pieces of any length, do what the model does" {
   var rng = random.new(each(0..40)), machine = Machine.new(), model = Model {}
   for address in -span..=span {
     model.memory[address] = random_instruction(edit rng)
@@ -148,11 +165,11 @@ test "random programs, run in pieces of any length, do what the model does" {
   for _ in 0..200 {
     max_steps = rng.below(12)
     outcome = model.run(max_steps)
+    var stepped = copy machine
     expect outcome_of_run(edit machine, max_steps) == outcome
-    expect machine.counter == model.counter
-    expect machine.carry == model.carry and machine.cycles == model.cycles
-    for r in -13..=13 { expect machine.register(r).to_int() == model.register(r) }
-    for address, value in model.memory { expect machine.read(address).to_int() == value }
+    expect outcome_of_steps(edit stepped, max_steps) == outcome
+    expect_same_state(machine, model)
+    expect_same_state(stepped, model)
 
     // Stir the machine, so that it doesn't settle in a loop or stay on a fault.
     register = within_reach(edit rng, 3)
