@@ -88,7 +88,8 @@ bench/main.stet measures the speed. On one core of a shared server, its loops ra
 - Each instruction does what the table says, in the cycles that it says, and changes nothing else. So the machine's own negation, shifts, sums and products are as exact as a word's. A step faults just when the table's instruction can't be run, and names the word or the address.
 - `run(n)` gives the same stop or fault as stepping n times or to a halt, and leaves the same machine.
 - The machine's cache of decoded instructions always agrees with its memory.
-- A run ends and allocates nothing, and no program can make it index out of range or overflow. It would panic once it had counted 2^63 cycles.
+- A new machine is all zero, and `set_register`, `write` and `jump_to` change just what they name.
+- No bytes can make `unpack` or `load` panic. A run ends and allocates nothing, and its only panic would come once it had counted 2^63 cycles.
 
 The rest is only tested, against versions that use ordinary integers or one digit at a time, and on cases worked by hand. That's text, and which number each opcode and mode has.
 

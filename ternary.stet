@@ -48,6 +48,7 @@ pub fn unpack(bytes: [u8]) -> List<Word> fails PackingError {
   claim fails == (bytes.any(byte => byte > 242) or bytes.size % 6 != 0)
   claim if fails error { packing.is_first_error(error, bytes) }
   claim if succeeds { packing.encodes(bytes, result) }
+  claim never panics
 
   packing.unpack(bytes)
 }

@@ -32,6 +32,10 @@ pub type Machine {
 
 // Everything starts as zero. A word of zero is a halt.
 pub fn Machine.new() -> Machine {
+  claim every register: Register { result.register(register) == Word.zero() }
+  claim every address: Address { result.read(address) == Word.zero() }
+  claim result.counter == 0 and result.carry == 0 and result.cycles == 0
+
   Machine {
     registers: [Word.zero(); register_count],
     memory: List.filled(memory_size, Word.zero()),
@@ -45,17 +49,33 @@ pub fn Machine.new() -> Machine {
 pub fn Machine.register(self, register: Register) -> Word { @registers[register + max_register] }
 
 pub fn Machine.set_register(edit self, register: Register, word: Word) {
+  claim every other: Register {
+    @register(other) == if other == register { word } else { (old self).register(other) }
+  }
+
+  claim identical(self, Machine { ..old self, registers: @registers })
+
   @registers[register + max_register] = word
 }
 
 pub fn Machine.read(self, address: Address) -> Word { @memory[address + max_address] }
 
 pub fn Machine.write(edit self, address: Address, word: Word) {
+  claim every other: Address {
+    @read(other) == if other == address { word } else { (old self).read(other) }
+  }
+
+  claim identical(self, Machine { ..old self, memory: @memory, decoded: @decoded })
+
   @memory[address + max_address] = word
   @decoded[address + max_address] = none
 }
 
-pub fn Machine.jump_to(edit self, address: Address) { @counter = address }
+pub fn Machine.jump_to(edit self, address: Address) {
+  claim identical(self, Machine { ..old self, counter: address })
+
+  @counter = address
+}
 
 // The bytes would run past the end of memory, where there's room for this many words.
 pub data TooLarge { room: Int }
@@ -72,6 +92,7 @@ pub fn Machine.load(edit self, bytes: [u8], at: Address = 0) fails PackingError 
   claim fails
     == (bytes.any(byte => byte > 242) or bytes.size % 6 != 0 or at + bytes.size / 6 > 3281)
   claim if fails { identical(self, old self) }
+  claim never panics
 
   // Too little room is reported before anything else, and part of a word needs room too.
   claim if bytes.size > 6 * (3281 - at) {
@@ -117,6 +138,7 @@ Fault is Shown {
 pub fn Machine.run(edit self, max_steps: Int) -> Stop fails Fault {
   require max_steps >= 0
   claim terminates
+  claim never panics except [too_many_cycles]
   claim never allocates
 
   for _ in 0..max_steps {
@@ -193,9 +215,11 @@ pub inline fn Machine.step(edit self) -> Stop fails Fault {
   }
 
   @counter = next
-  @cycles = @cycles.checked_add(cost) else panic("counting 2^63 cycles takes centuries")
+  @cycles = @cycles.checked_add(cost) else too_many_cycles()
   :paused
 }
+
+fn too_many_cycles() -> never { panic("counting 2^63 cycles takes centuries") }
 
 const memory_cycles = 2
 const multiply_cycles = 4
