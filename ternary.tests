@@ -11,3 +11,22 @@ test "unpack accepts whole words, and rejects one that's cut short" {
 test "unpack reports a bad byte first, even in a word that's cut short" {
   expect unpack(pack([Word(1)]) + [0, 243, 255]) fails :bad_byte(7)
 }
+
+test "the limits are the ones in the manual" {
+  expect word_size == 30 and max_value == 102_945_566_047_324 and max_address == 3280
+
+  sign = each(1, -1)
+  expect Register.of(sign * 13) is not none and Register.of(sign * 14) is none
+  expect Address.of(sign * 3280) is not none and Address.of(sign * 3281) is none
+  expect Constant.of(sign * 1_743_392_200) is not none
+  expect Constant.of(sign * 1_743_392_201) is none
+}
+
+test "each error says what went wrong, and where" {
+  too_large = TooLarge { room: 2 }
+  expect "{too_large}" == "the program is larger than the 2 words that are left in memory"
+  expect "{PackingError.bad_byte(7)}" == "the byte at offset 7 encodes no group of five digits"
+  expect "{PackingError.incomplete_word(6)}" == "the word at offset 6 has fewer than six bytes"
+  expect "{Fault.bad_instruction(Word(5))}" == "the word +-- isn't an instruction"
+  expect "{Fault.bad_address(3281)}" == "the address 3281 is outside memory"
+}

@@ -136,6 +136,14 @@ test "the last address runs, and the one after it is a fault" {
   expect machine.values([1]) == [7] and machine.cycles == 1
 }
 
+test "a call from the last address works, and its return is a fault" {
+  var machine = loaded([:jump(:register(1))])
+  machine.write(3280, Instruction.call(1, :constant(0)).encode())
+  machine.jump_to(3280)
+  expect machine.run(2) fails Fault.bad_address(3281)
+  expect machine.counter == 0 and machine.values([1]) == [3281]
+}
+
 test "running into data is a fault, which the caller can mend" {
   var machine = loaded([:set(1, :constant(7))])
   five = Word(5)

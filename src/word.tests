@@ -56,6 +56,11 @@ test "text that isn't a word is refused" {
   for text in ["", "1", "+ -", "−", "+".repeat(31)] { expect Word.parse(text) is none }
 }
 
+test "leading zeros count towards the 30 digits" {
+  expect Word.parse("0".repeat(29) + "+") == Word(1)
+  expect Word.parse("0".repeat(30) + "+") is none
+}
+
 fn expect_exact_sum(a: Int, b: Int, carry: Digit) {
   sum = Word(a).add(Word(b), carry)
   (low, high) = split(i128(a + b + carry))
