@@ -154,10 +154,7 @@ inline fn field(word: Word, start: Size, size: Int) -> Int {
 // The rest is for proofs.
 
 pub proof fn decoding_undoes_encoding(instruction: Instruction) {
-  claim Instruction.decode(instruction.encode()) == instruction by {
-    fields_add_up(instruction.encode())
-    cases instruction
-  }
+  claim Instruction.decode(instruction.encode()) == instruction
 }
 
 // No other word is taken for an instruction.
@@ -166,7 +163,7 @@ pub proof fn encoding_undoes_decoding(word: Word) {
 
   fields_add_up(word)
   if Instruction.decode(word) is some(instruction) {
-    prove instruction.encode().value() == word.value() by { cases instruction }
+    prove instruction.encode().value() == word.value()
     value_decides_digits(instruction.encode(), word)
   }
 }
@@ -177,7 +174,6 @@ pub proof fn constant_is_low_digits(word: Word) {
     word.low_digits(operand_size) == Word(number)
   }
 
-  fields_add_up(word)
   value_decides_digits(word.low_digits(operand_size), Word(field(word, 0, operand_size)))
 }
 

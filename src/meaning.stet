@@ -69,7 +69,6 @@ pub proof fn highest_difference_decides(plus: u32, minus: u32, other_plus: u32, 
   decreases plus + minus + other_plus + other_minus
 
   if plus + minus + other_plus + other_minus > 0 {
-    prove (plus / 2) & (minus / 2) == 0 and (other_plus / 2) & (other_minus / 2) == 0 by bits
     highest_difference_decides(plus / 2, minus / 2, other_plus / 2, other_minus / 2)
     prove higher / 2 == higher_at(plus / 2, minus / 2, other_plus / 2, other_minus / 2) by bits
     prove lower / 2 == higher_at(other_plus / 2, other_minus / 2, plus / 2, minus / 2) by bits
@@ -108,5 +107,4 @@ pub proof fn highest_bit_splits(mask: u64, i: Int) {
   mask_splits(mask & low_bits(i + 1), i)
   prove mask & low_bits(i + 1) & low_bits(i) == mask & low_bits(i) by bits
   prove (mask & low_bits(i + 1)) >> i == (mask >> i) & 1 by bits
-  prove worth((mask >> i) & 1) == (mask >> i) & 1
 }

@@ -33,12 +33,7 @@ pub fn pack(words: [Word]) -> List<u8> {
 
   var bytes = List<u8>()
   bytes.reserve(words.size * groups_per_word)
-  for index, word in words {
-    invariant encodes(bytes, words[..index])
-
-    bytes.extend(word.groups())
-  }
-
+  for word in words { bytes.extend(word.groups()) }
   bytes
 }
 

@@ -67,10 +67,14 @@ pub fn Wide.multiply(self, multiplier: Wide) -> Wide {
   var total = Wide { plus: 0, minus: 0 }, remaining = multiplier.plus | multiplier.minus
   spec var done = 0
   while remaining != 0 {
-    // The total is the product with the multiplier's lowest `done` digits.
+    // Each addition gains at most a digit, so the total never outgrows the adder.
     invariant 0 <= done <= 30 and total.fits_in(30 + done)
-    invariant remaining == (multiplier.plus | multiplier.minus) & ~low_bits(done)
+
+    // The total is the product with the multiplier's lowest `done` digits,
     invariant total.value() == @value() * multiplier.value_below(done)
+
+    // and the nonzero digits above those remain.
+    invariant remaining == (multiplier.plus | multiplier.minus) & ~low_bits(done)
     decreases remaining
 
     position = remaining.trailing_zeros()
@@ -103,8 +107,6 @@ inline fn Wide.partial_product(self, multiplier: Wide, position: Int) -> Wide {
     prove if multiplier.digit(position) < 0 {
       signed.plus == @minus and signed.minus == @plus
     } by bits
-
-    cases multiplier.digit(position) > 0
   }
 
   signed.shift_left(position)

@@ -155,7 +155,6 @@ pub fn Word.shift_left(self, places: Int) -> Word {
 
   if places >= word_size {
     proof power_of_sum(3, 30, places - 30)
-    prove @value() * 3.power(places) == 3.power(30) * (@value() * 3.power(places - 30))
     return Word.zero()
   }
 
@@ -172,7 +171,6 @@ proof fn shift_loses_high_bits(mask: u32, places: Int) {
   shifted = u64(mask) <<% places
   meaning.shift_scales(mask, places)
   meaning.worth_splits(shifted, 30)
-  prove shifted % (1 << 30) == (mask <<% places) & all_digits by bits
   prove shifted / (1 << 30) == mask >> (30 - places) by bits
 }
 
@@ -296,16 +294,7 @@ internal inline fn Word.groups(self) -> [u8; groups_per_word] {
   claim groups_value(result, 0) == @value()
 
   var numbers = [u8(0); groups_per_word]
-  for group in 0..groups_per_word {
-    invariant every i in 0..group {
-      numbers[i] < group_count
-        and @value_from(5 * i) == numbers[i] - 121 + 243 * @value_from(5 * i + 5)
-    }
-
-    numbers[group] = @group_at(group * group_size)
-  }
-
-  prove groups_value(numbers, 0) == @value() by { unfold groups_value(numbers, 0) 7 }
+  for group in 0..groups_per_word { numbers[group] = @group_at(group * group_size) }
   numbers
 }
 
