@@ -74,23 +74,34 @@ Below, a and b are registers. x is `:constant(n)` within ±1,743,392,200, `:regi
 bench/main.stet measures the speed. On one core of a shared server, its loops ran 150 to 250 million instructions a second, and about 70 million for the one that multiplies.
 
 ## What's proved
-- A word's masks never overlap, and `Word(n)` and `to_int()` agree with what its digits are worth.
+Of words:
+- A word's masks never overlap, each number has just one word, and `Word(n)` and `to_int()` agree with what its digits are worth.
 - Negating any word is exact, and never overflows.
-- `shift_right` gives the nearest integer to the divided value, for any number of places.
-- `add` and `subtract` are exact, counting the carry.
-- `multiply` is exact, counting the high word.
-- `compare` orders words by value, `shift_left` multiplies by a power of three modulo 3^30, and the four kinds of logic give the right digit in every position.
-- `sign` is the highest nonzero digit and the sign of the value, and a branch goes to the address for that sign.
-- `unpack` and `load` fail exactly when there's a byte above 242 or a word that's cut short, or for `load`, too little room. They report the error that NOTES.md puts first, with the right offset or room.
-- A load that fails changes nothing, and nor does an instruction that faults. A load that succeeds changes only the addresses that it fills.
+- `shift_right` gives the nearest integer to the divided value, for any number of places. `shift_left` gives the low 30 digits of the product.
+- `add` and `subtract` are exact, counting the carry, and so is `multiply`, counting the high word.
+- `sign` is the highest nonzero digit and the sign of the value, and `compare` orders words by value.
+- The four kinds of logic give the right `digit` in every position.
+
+Of packing and loading:
 - `pack`, `unpack` and `load` follow the format above. Packed words unpack to the same words, and load as the same words wherever there's room.
 - Every instruction decodes from its word, and no other word decodes to it. What `assemble` makes loads as the same instructions.
-- Each instruction does what the table says, in the cycles that it says, and changes nothing else. So the machine's own negation, shifts, sums and products are as exact as a word's. A step faults just when the table's instruction can't be run, and names the word or the address.
-- `run(n)` gives the same stop or fault as stepping n times or to a halt, and leaves the same machine.
-- The machine's cache of decoded instructions always agrees with its memory.
+- `unpack` and `load` never panic. They fail exactly when there's too little room (for `load`), a byte above 242 or a word that's cut short. They report the first of those that applies, with the room or the first offset.
+- A load that fails changes nothing. One that succeeds changes only the addresses that it fills, and not the registers, the counter, the carry or the cycles.
+
+Of the machine:
+- A step runs the instruction that's in memory now, even if it has been rewritten. It has the effect and takes the cycles in the table, moves the counter, and changes nothing else. So the machine's negation, shifts, sums and products are as exact as a word's, and its branch follows the highest nonzero digit. src/effects.stet is the table as the proof reads it.
+- A step faults exactly when its word is no instruction or an address is outside memory. It names that word or address, and changes nothing.
+- `run(n)` gives the same stop or fault as stepping n times or up to a halt, and leaves the same machine.
+- A run ends and allocates nothing, and no program can make it panic, short of counting 2^63 cycles.
 - A new machine is all zero, and `set_register`, `write` and `jump_to` change just what they name.
-- No bytes can make `unpack` or `load` panic. A run ends and allocates nothing, and its only panic would come once it had counted 2^63 cycles.
 
-The rest is only tested, against versions that use ordinary integers or one digit at a time, and on cases worked by hand. That's text, and which number each opcode and mode has.
+These proofs don't cover running out of memory. The ones about several calls are in proved.stet.
 
+## What's only tested
+These are tested against versions that use ordinary integers or one digit at a time, or on cases worked by hand:
+- Which number each opcode and mode has, and where each field lies in the word. The proofs only say that encoding and decoding agree.
+- Printing and parsing words, and the wording of errors.
+- `Word.of`, `Word.from_masks`, `digit`, and the ranges of registers, addresses and constants.
+
+## What's checked at run time
 A register, an address or a number that you pass is checked at run time unless the compiler can prove it, and panics if it's out of range, as does a negative count of steps or places. For input, `Register.of(n)`, `Address.of(n)` and `Constant.of(n)` return none instead.

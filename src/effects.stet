@@ -1,6 +1,6 @@
 // README.md's table of instructions, in terms of numbers. `Machine.step` claims to follow it, and
-// none of it is compiled. It reads memory and not the cache, and shares no helper or constant with
-// `step`.
+// none of it is compiled. It reads memory and not the cache. Keep it apart from `step`'s own
+// helpers and constants, or one slip would change both.
 import ./instruction { Address, Instruction, Operand, Register }
 import ./machine { Fault, Machine }
 import ./word { Word }
