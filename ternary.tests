@@ -30,3 +30,8 @@ test "each error says what went wrong, and where" {
   expect "{Fault.bad_instruction(Word(5))}" == "the word +-- isn't an instruction"
   expect "{Fault.bad_address(3281)}" == "the address 3281 is outside memory"
 }
+
+test "room for one word is reported in the singular" {
+  one_left = TooLarge { room: 1 }
+  expect "{one_left}" == "the program is larger than the 1 word that's left in memory"
+}
