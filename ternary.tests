@@ -31,7 +31,8 @@ test "each error says what went wrong, and where" {
   expect "{Fault.bad_address(3281)}" == "the address 3281 is outside memory"
 }
 
-test "room for one word is reported in the singular" {
-  one_left = TooLarge { room: 1 }
+test "the room that's left reads as English, for one word or for thousands" {
+  (one_left, all_left) = (TooLarge { room: 1 }, TooLarge { room: 6561 })
   expect "{one_left}" == "the program is larger than the 1 word that's left in memory"
+  expect "{all_left}" == "the program is larger than the 6,561 words that are left in memory"
 }

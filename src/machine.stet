@@ -82,7 +82,8 @@ pub data TooLarge { room: Int }
 
 TooLarge is Shown {
   fn text(self) -> Text {
-    "the program is larger than the {@room} words that are left in memory"
+    words = @room.with_noun("word that's", "words that are")
+    "the program is larger than the {words} left in memory"
   }
 }
 
