@@ -75,7 +75,8 @@ bench/main.stet measures the speed. On one core of a shared server, its loops ra
 
 ## What's proved
 Of words:
-- A word's masks never overlap, each number has just one word, and `Word(n)` and `to_int()` agree with what its digits are worth.
+- A word's masks never overlap, each number has just one word, and `Word(n)`, `to_int()` and `digit` agree with what its digits are worth.
+- `Word.of` and `Word.from_masks` return none exactly when there's no such word, and otherwise give that word.
 - Negating any word is exact, and never overflows.
 - `shift_right` gives the nearest integer to the divided value, for any number of places. `shift_left` gives the low 30 digits of the product.
 - `add` and `subtract` are exact, counting the carry, and so is `multiply`, counting the high word.
@@ -101,7 +102,7 @@ These proofs don't cover running out of memory. The ones about several calls are
 These are tested against versions that use ordinary integers or one digit at a time, or on cases worked by hand:
 - Which number each opcode and mode has, and where each field lies in the word. The proofs only say that encoding and decoding agree.
 - Printing and parsing words, and the wording of errors.
-- `Word.of`, `Word.from_masks`, `digit`, and the ranges of registers, addresses and constants.
+- The ranges of registers, addresses and constants.
 
 ## What's checked at run time
 A register, an address or a number that you pass is checked at run time unless the compiler can prove it, and panics if it's out of range, as does a negative count of steps or places. For input, `Register.of(n)`, `Address.of(n)` and `Constant.of(n)` return none instead.

@@ -39,6 +39,9 @@ pub fn Word.zero() -> Word { Word { plus: 0, minus: 0 } }
 
 // Returns none if the masks overlap, or have a bit beyond the word's digits.
 pub fn Word.from_masks(plus: u32, minus: u32) -> Word? {
+  claim (result is not none) == (plus & minus == 0 and plus < 1 << 30 and minus < 1 << 30)
+  claim if result is some(word) { word.plus == plus and word.minus == minus }
+
   if plus & minus != 0 or plus > all_digits or minus > all_digits { return none }
   Word { plus, minus }
 }
@@ -65,7 +68,12 @@ internal inline fn Word.from_digit(digit: Digit) -> Word {
 }
 
 // Returns none if the number doesn't fit in a word.
-pub fn Word.of(number: Int) -> Word? { Word(try Value.of(number)) }
+pub fn Word.of(number: Int) -> Word? {
+  claim (result is not none) == (-(3.power(30)) < 2 * number < 3.power(30))
+  claim if result is some(word) { word.value() == number }
+
+  Word(try Value.of(number))
+}
 
 pub fn Word.to_int(self) -> Int {
   claim result == @value()
@@ -76,7 +84,10 @@ pub fn Word.to_int(self) -> Int {
 // Returns the digit that's worth 3^position.
 pub fn Word.digit(self, position: Int) -> Digit {
   require 0 <= position < word_size
+  claim @value_from(position) == result + 3 * @value_from(position + 1)
 
+  prove @plus >> (position + 1) == (@plus >> position) / 2 by bits
+  prove @minus >> (position + 1) == (@minus >> position) / 2 by bits
   Int((@plus >> position) & 1) - Int((@minus >> position) & 1)
 }
 

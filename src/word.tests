@@ -35,6 +35,11 @@ test "only numbers and masks that fit make a word" {
   expect Word.from_masks(1 << 30, 0) is none and Word.from_masks(0, 1 << 30) is none
 }
 
+test "a number that fits is kept as it is" (digits: Digits) {
+  expect Word.of(value_of(digits)) == word_of(digits)
+  for value in edges() { expect Word.of(value)?.to_int() == value }
+}
+
 test "negation is exact at every edge, even the ends of the range" {
   for value in edges() { expect Word(value).negate().to_int() == -value }
 }
