@@ -82,6 +82,7 @@ Of words:
 - `add` and `subtract` are exact, counting the carry, and so is `multiply`, counting the high word.
 - `sign` is the highest nonzero digit and the sign of the value, and `compare` orders words by value.
 - The four kinds of logic give the right `digit` in every position.
+- A word prints as its digits, with no leading zeros, and parses back to itself. `Word.parse` accepts just 1 to 30 of `-`, `0` and `+`, and gives what they're worth.
 
 Of packing and loading:
 - `pack`, `unpack` and `load` follow the format above. Packed words unpack to the same words, and load as the same words wherever there's room.
@@ -101,7 +102,7 @@ These proofs don't cover running out of memory. The ones about several calls are
 ## What's only tested
 These are tested against versions that use ordinary integers or one digit at a time, or on cases worked by hand:
 - Which number each opcode and mode has, and where each field lies in the word. The proofs only say that encoding and decoding agree.
-- Printing and parsing words, and the wording of errors.
+- The wording of errors.
 - The ranges of registers, addresses and constants.
 
 ## What's checked at run time

@@ -3,6 +3,14 @@ import ./src/instruction { decoding_undoes_encoding }
 import ./src/word { value_decides_digits }
 import ./ternary { Address, Fault, Instruction, Machine, Stop, Word }
 
+pub fn print_then_parse(word: Word) -> Word? {
+  claim result == word
+
+  parsed = Word.parse("{word}")
+  proof value_decides_digits(parsed else word, word)
+  parsed
+}
+
 pub fn pack_then_unpack(words: [Word]) -> List<Word> {
   claim succeeds and result == words
 

@@ -61,6 +61,15 @@ test "text that isn't a word is refused" {
   for text in ["", "1", "+ -", "−", "+".repeat(31)] { expect Word.parse(text) is none }
 }
 
+test "only three characters are digits, wherever they stand" {
+  for code in 0..128 {
+    symbol = Char(u8(code))
+    for text in ["{symbol}", "{symbol}+", "+{symbol}", "+{symbol}-"] {
+      expect (Word.parse(text) is not none) == (symbol is '-' | '0' | '+')
+    }
+  }
+}
+
 test "leading zeros count towards the 30 digits" {
   expect Word.parse("0".repeat(29) + "+") == Word(1)
   expect Word.parse("0".repeat(30) + "+") is none
