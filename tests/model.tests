@@ -155,8 +155,8 @@ fn random_instruction(edit rng: random.Rng) -> Int {
   head + (b * 3 + mode) * 3.pow(20) + within_reach(edit rng, reach)
 }
 
-test "random programs, stepped or run in pieces of any length, do what the model does" {
-  var rng = random.new(each(0..40)), machine = Machine.new(), model = Model {}
+fn expect_random_program_follows_model(seed: u64) {
+  var rng = random.new(seed), machine = Machine.new(), model = Model {}
   for address in -span..=span {
     model.memory[address] = random_instruction(edit rng)
     machine.write(address, Word(model.read(address)))
@@ -187,6 +187,15 @@ test "random programs, stepped or run in pieces of any length, do what the model
   }
 
   for address in -3280..=3280 { expect machine.read(address).to_int() == model.read(address) }
+}
+
+test "random programs, stepped or run in pieces of any length, do what the model does" {
+  expect_random_program_follows_model(u64(each(0..40)))
+}
+
+// The seed is generated, so that `stet test --for` keeps finding new programs.
+test "so does the program from any other seed" (seed: u64) {
+  expect_random_program_follows_model(seed)
 }
 
 test "any word does what the model does" (digits: Digits, values: [Digits; 27]) {
