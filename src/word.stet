@@ -86,6 +86,7 @@ pub fn Word.digit(self, position: Int) -> Digit {
   require 0 <= position < word_size
   claim @value_from(position) == result + 3 * @value_from(position + 1)
 
+  // In each mask, the next position is a halving, which is how `worth` recurses.
   prove @plus >> (position + 1) == (@plus >> position) / 2 by bits
   prove @minus >> (position + 1) == (@minus >> position) / 2 by bits
   Int((@plus >> position) & 1) - Int((@minus >> position) & 1)
