@@ -5,6 +5,10 @@ SPEC.md invents a machine and gives none of its numbers. These are the choices t
 - **How wide is a word?** 30 digits, which fill six bytes exactly and fit in two 32-bit masks. An address has 8 digits, so that one instruction holds all three targets of a branch.
 - **Which byte stands for which five digits?** The byte is their value plus 121, so 243 to 255 are the ones that are rejected. The lowest group of a word comes first.
 - **What does an instruction cost?** One cycle, or two if it reaches memory, or four if it multiplies.
+- **Should a damaged program be noticed?** Only bad bytes and part words are, as SPEC.md asks. README.md's example, cut to its first three words, loads and halts with 100 in place of 5,050. A length and a checksum would catch that, but would change the format, and programs could no longer be joined end to end.
+
+This one doesn't affect saved programs:
+- **Should the counter always be an address?** It's 3,281 once a program has run off the end, even before the step that faults. So a program can make a debugger panic, if that calls `read(machine.counter)` without `Address.of`. The alternative is for `counter` to be none there, which would make every caller handle it.
 
 ## Rules that must always hold
 1. Negating any word is exact, and never overflows.

@@ -37,7 +37,7 @@ A `Word` is two bit masks, `plus` and `minus`, and holds any number within ±102
 | Combine digits in pairs | `min_digits` ("and"), `max_digits` ("or"), `add_digits` (with no carries), `multiply_digits` |
 | Pack | `ternary.pack(words)`, `ternary.unpack(bytes)` |
 
-A packed word is six bytes, lowest digits first. Each byte is the value of five digits plus 121, so 243 to 255 are rejected. There's no checksum.
+A packed word is six bytes, lowest digits first. Each byte is the value of five digits plus 121, so 243 to 255 are rejected. There's no length and no checksum, so a program that's cut between two words, or has a byte changed to another valid one, still loads. Empty memory is a halt, so it may well end with `:halted` and a wrong answer.
 
 ## The machine
 Registers are numbered −13 to 13, and addresses −3,280 to 3,280. Code and data share the memory, so a program can rewrite itself. Everything starts as zero, and no register is special.
@@ -50,6 +50,8 @@ Registers are numbered −13 to 13, and addresses −3,280 to 3,280. Code and da
 | `set_register(r, word)`, `write(address, word)`, `jump_to(address)` | Change it |
 
 A run fails with `:bad_instruction(word)` on a word that's no instruction, and with `:bad_address(n)` if the program reaches outside memory or runs off its end. The counter stays where the fault was.
+
+A program that runs off the end leaves the counter at 3,281, which is no address, so `machine.read(machine.counter)` would panic. To show the next instruction, check with `Address.of(machine.counter)` first.
 
 Below, a and b are registers. x is `:constant(n)` within ±1,743,392,200, `:register(r)` or `:negated(r)`. So to subtract, add a negated register, and to negate or for "not", set from one.
 
@@ -94,7 +96,8 @@ Of the machine:
 - A step runs the instruction that's in memory now, even if it has been rewritten. It has the effect and takes the cycles in the table, moves the counter, and changes nothing else. So the machine's negation, shifts, sums and products are as exact as a word's, and its branch follows the highest nonzero digit. src/effects.stet is the table as the proof reads it.
 - A step faults exactly when its word is no instruction or an address is outside memory. It names that word or address, and changes nothing.
 - `run(n)` gives the same stop or fault as stepping n times or up to a halt, and leaves the same machine.
-- A run ends and allocates nothing, and no program can make it panic, short of counting 2^63 cycles.
+- A run ends, and no program can make it panic, short of counting 2^63 cycles.
+- A run allocates nothing in this package's native build. That isn't checked again in your program, or for JavaScript.
 - A new machine is all zero, and `set_register`, `write` and `jump_to` change just what they name.
 
 These proofs don't cover running out of memory. The ones about several calls are in proved.stet.
@@ -106,4 +109,4 @@ These are tested against versions that use ordinary integers or one digit at a t
 - The ranges of registers, addresses and constants.
 
 ## What's checked at run time
-A register, an address or a number that you pass is checked at run time unless the compiler can prove it, and panics if it's out of range, as does a negative count of steps or places. For input, `Register.of(n)`, `Address.of(n)` and `Constant.of(n)` return none instead.
+A register, an address or a number that you pass is checked at run time unless the compiler can prove it, and panics if it's out of range, as does a negative count of steps or places, a `digit` position outside 0 to 29, or a carry that's no digit. For input, `Register.of(n)`, `Address.of(n)` and `Constant.of(n)` return none instead.
