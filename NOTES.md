@@ -1,14 +1,7 @@
 # Notes
 
 ## Open questions
-SPEC.md invents a machine and gives none of its numbers. These are the choices that saved programs depend on, so they're the ones to change early if they're wrong.
-- **How wide is a word?** 30 digits, which fill six bytes exactly and fit in two 32-bit masks. An address has 8 digits, so that one instruction holds all three targets of a branch.
-- **Which byte stands for which five digits?** The byte is their value plus 121, so 243 to 255 are the ones that are rejected. The lowest group of a word comes first.
-- **What does an instruction cost?** One cycle, or two if it reaches memory, or four if it multiplies.
-- **Should a damaged program be noticed?** Only bad bytes and part words are, as SPEC.md asks. README.md's example, cut to its first three words, loads and halts with 100 in place of 5,050. A length and a checksum would catch that, but would change the format, and programs could no longer be joined end to end.
-
-This one doesn't affect saved programs:
-- **Should the counter always be an address?** It's 3,281 once a program has run off the end, even before the step that faults. So a program can make a debugger panic, if that calls `read(machine.counter)` without `Address.of`. The alternative is for `counter` to be none there, which would make every caller handle it.
+- **When a text passes the last address, is a line that refers past the end faulty too?** I took it not to be, since that program is to be reported "only on the first line that doesn't fit". So the text that adds 1 to 100, at 3,277, gives one error, for its `halt`, though its branch's `next` is then 3,281. In a program that fits, a branch to 3,281 is a fault.
 
 ## Rules that must always hold
 1. Negating any word is exact, and never overflows.
@@ -18,6 +11,9 @@ This one doesn't affect saved programs:
 5. Adding and multiplying lose nothing: what doesn't fit in the word is in the carry digit or the high word.
 6. The machine runs what's in its memory now, and gives the same registers, carry and cycle count whether I step it or run it.
 7. No program can crash or hang the program that's running it.
+8. The listing of any bytes that load, assembled at the same start, gives exactly those bytes.
+9. Text that's accepted loads at its start as just the words that I wrote, with every label at its line's address.
+10. No text can crash or hang the program that's assembling it.
 
 ## Other rules
 - If a program has several faults, `load` reports too little room first, then the first bad byte, and then a word that's cut short. An empty program loads, and changes nothing.
@@ -25,3 +21,10 @@ This one doesn't affect saved programs:
 - An address never wraps. The instruction at 3,280 runs, and if it doesn't jump, the counter is then 3,281 and the next step is a fault.
 - A machine only finds a halt by stepping on it, so `run(0)` always returns `:paused`.
 - `Word.parse` accepts leading zeros, up to 30 digits in all, and no spaces.
+- A faulty line still takes room, which decides the addresses after it: one word for an instruction or an unknown name, one for each of a `word`'s operands, and none for a `space` whose count can't be read. A repeated label keeps its first address.
+- A line with several faults is reported for the first of these: its label, its name, a missing or extra operand, its operands from left to right, and passing the last address.
+- Spaces and tabs may come before a label's colon and around an offset's sign, but not inside a number or a register, or after the minus that negates one. An offset has one sign, so `table+-2` is a fault.
+- Decimal numbers, in registers too, may have leading zeros, and `-0` is 0. A `space` count has no sign.
+- A statement's name, such as `halt` or `word`, may also be a label.
+- A CR without an LF doesn't end a line. It's a fault, except in a comment, which may hold anything. A byte order mark at the start of the text is skipped.
+- A reason quotes the offending part in full, but writes a character that could garble a terminal as its code, such as `\u{1b}`.
