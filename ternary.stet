@@ -5,6 +5,7 @@ pub module
 must only panic explicitly
 
 import ./src/instruction
+import ./src/listing
 import ./src/machine
 import ./src/packing
 import ./src/word
@@ -55,3 +56,8 @@ pub fn unpack(bytes: [u8]) -> List<Word> fails PackingError {
 
 // Turns instructions into a packed program.
 pub fn assemble(program: [Instruction]) -> List<u8> { pack(program.map(each => each.encode())) }
+
+// Lists a packed program as text, one line to a word. It fails just as loading it there would.
+pub fn list(bytes: [u8], at: Address = 0) -> Text fails PackingError | TooLarge {
+  listing.list(bytes, at)
+}
