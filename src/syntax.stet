@@ -1,0 +1,128 @@
+// Reads the text of a program: its lines, and the registers and values in them. README.md has the
+// form. Nothing here knows an address.
+import ./instruction { Register }
+import ./word { Word }
+
+// A line that has a label or a statement. Its parts are cut out and trimmed, but not yet checked.
+pub data Line { number: Int, label: Str?, statement: Str }
+
+// Why a line is faulty.
+pub data Mistake { reason: Text }
+
+// Each reason begins with the offending part.
+pub fn mistake(part: Str, complaint: Str) -> Mistake {
+  var reason = "`"
+  for symbol in part.chars {
+    if symbol.is_unsafe_to_print() and symbol != '\t' {
+      reason.add("\\u\{{Int(symbol).hex(1)}}")
+    } else {
+      reason.push_char(symbol)
+    }
+  }
+
+  reason.add("` {complaint}")
+  Mistake { reason }
+}
+
+const blanks = ascii_set(" \t")
+const signs = ascii_set("+-")
+
+// Leaves out comments, and the lines that have nothing else.
+pub fn lines(text: Str) -> List<Line> {
+  var found = List<Line>()
+  for index, whole in text.lines() {
+    code = whole.cut(';').0.trim_chars(blanks)
+    if code.is_empty() { continue }
+
+    number = index + 1
+    (before, after) = code.cut(':')
+    found.push(match after {
+      some(rest) => {
+        Line { number, label: before.trim_chars(blanks), statement: rest.trim_chars(blanks) }
+      }
+      none => Line { number, label: none, statement: code }
+    })
+  }
+
+  found
+}
+
+// The statement's name, which is empty if the line has only a label.
+pub fn Line.name(self) -> Str { @statement.cut_in(blanks).0 }
+
+pub fn Line.operands(self) -> List<Str> {
+  rest = @statement.cut_in(blanks).1 else return []
+  rest.split(',').map(operand => operand.trim_chars(blanks))
+}
+
+pub fn is_label(text: Str) -> Bool { is_identifier(text) and not is_reserved(text) }
+
+fn is_identifier(text: Str) -> Bool {
+  first = text.get(0) else return false
+  not first.is_digit() and text.bytes.all(byte => byte is 'a'..='z' | 'A'..='Z' | '0'..='9' | '_')
+}
+
+// A plain `r` is reserved because `r-1` would be both a register and a label with an offset.
+fn is_reserved(text: Str) -> Bool {
+  text == "next" or (text.strip_prefix("r") is some(rest) and rest.bytes.all(b => b.is_digit()))
+}
+
+pub fn check_label(text: Str) fails Mistake {
+  if text.is_empty() { fail mistake(":", "has no label before it") }
+  if not is_identifier(text) {
+    fail mistake(
+      text,
+      "isn't a label, which is letters, digits and underscores with no digit first",
+    )
+  }
+
+  if is_reserved(text) {
+    fail mistake(text, "can't be a label, since `next` and names like registers' are reserved")
+  }
+}
+
+// Reads decimal digits. A number above 2^56 is read as 2^56, and neither fits in any place.
+pub fn count(text: Str) -> Size? { text.bytes.parse_size_clamped() }
+
+fn decimal(text: Str) -> Int? {
+  if text.strip_prefix("-") is some(digits) { -(try count(digits)) } else { try count(text) }
+}
+
+// Whether the text has a register's form, even if there's no such register.
+pub fn is_like_register(text: Str) -> Bool { register_number(text) is not none }
+
+fn register_number(text: Str) -> Int? { decimal(try text.strip_prefix("r")) }
+
+pub fn register(text: Str) -> Register fails Mistake {
+  if register_number(text) is some(number) and Register.of(number) is some(register) {
+    return register
+  }
+
+  fail mistake(text, "isn't one of the registers, r-13 to r13")
+}
+
+// A value as it's written. The last two hold an offset.
+pub type Expression = number(Int) | label(Str, Int) | next(Int)
+
+pub fn expression(text: Str) -> Expression fails Mistake {
+  if decimal(text) is some(number) { return :number(number) }
+  if text.strip_prefix("%") is some(digits) {
+    word = Word.parse(digits) else fail mistake(text, "needs 1 to 30 of -, 0 and + after the %")
+    return :number(word.to_int())
+  }
+
+  if is_like_register(text) { fail mistake(text, "is a register, but a value goes here") }
+  if name_and_offset(text) is some((name, offset)) {
+    if name == "next" { return :next(offset) }
+    if is_label(name) { return :label(name, offset) }
+  }
+
+  fail mistake(text, "isn't a number, or a label or `next` with an optional offset")
+}
+
+fn name_and_offset(text: Str) -> (Str, Int)? {
+  (name, after_sign) = text.cut_in(signs)
+  digits = after_sign else return (name, 0)
+  distance = try count(digits.trim_chars(blanks))
+  (name.trim_chars(blanks), if text[name.size] == '-' { -distance } else { distance })
+}
