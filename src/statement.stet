@@ -1,0 +1,146 @@
+// Turns one statement into words, once the addresses of the labels are known.
+import ./instruction { Address, Constant, Instruction, Operand, max_address, max_constant }
+import ./syntax { Line, Mistake, mistake, register }
+import ./word { Word, max_value }
+
+table Mnemonic    | operand_count: Size {
+  halt            | 0
+  set             | 2
+  add             | 3
+  add_with_carry  | 3
+  read_carry      | 1
+  compare         | 3
+  multiply        | 3
+  multiply_high   | 3
+  shift           | 3
+  min_digits      | 3
+  max_digits      | 3
+  add_digits      | 3
+  multiply_digits | 3
+  load            | 3
+  store           | 3
+  branch          | 4
+  jump            | 1
+  call            | 2
+}
+
+// Where a line's words begin or end. Just after the last address is still a true position, and
+// `past_the_end` stands for all those after that.
+pub type Position = Int where -max_address <= it <= past_the_end
+pub const past_the_end = max_address + 2
+
+// What the names on a line stand for.
+pub data Scope { labels: read Map<Text, Position>, next: Position, program_fits: Bool }
+
+// How many words a line takes. A faulty one takes what it most likely will when it's mended.
+pub fn size(line: Line) -> Size {
+  match line.name() {
+    "" => 0
+    "word" => line.operands().size
+    "space" => space_count(line) catch _ { 0 }
+    else => 1
+  }
+}
+
+// The words that a line spells out. A `space` gives none, since its zeros may not fit in memory.
+pub fn words(line: Line, scope: Scope) -> List<Word> fails Mistake {
+  match line.name() {
+    "" => []
+    "word" => {
+      operands = line.operands()
+      if operands.is_empty() { fail mistake("word", "takes one or more values") }
+      check_none_is_empty(line, operands)
+      operands.map(text => scope.word(text))
+    }
+    "space" => {
+      _ = space_count(line)
+      []
+    }
+    else => [scope.instruction(line).encode()]
+  }
+}
+
+fn space_count(line: Line) -> Size fails Mistake {
+  text = exact_operands(line, 1)[0]
+  syntax.count(text) else fail mistake(text, "isn't a decimal count, from 0 up")
+}
+
+fn exact_operands(line: Line, count: Size) -> List<Str> fails Mistake {
+  claim if succeeds { result.size == count }
+
+  operands = line.operands()
+  check_none_is_empty(line, operands)
+  if operands.size != count {
+    fail mistake(line.name(), "takes {count.with_noun("operand")}, but has {operands.size}")
+  }
+
+  operands
+}
+
+fn check_none_is_empty(line: Line, operands: [Str]) fails Mistake {
+  if operands.any(text => text.is_empty()) {
+    fail mistake(line.statement, "has a comma with no operand on one side")
+  }
+}
+
+fn Scope.instruction(self, line: Line) -> Instruction fails Mistake {
+  mnemonic = Mnemonic.from_name(line.name())
+    else fail mistake(line.name(), "isn't the name of an instruction, `word` or `space`")
+  args = exact_operands(line, mnemonic.operand_count)
+  match mnemonic {
+    :halt => :halt
+    :set => :set(register(args[0]), @operand(args[1]))
+    :add => :add(register(args[0]), register(args[1]), @operand(args[2]))
+    :add_with_carry => :add_with_carry(register(args[0]), register(args[1]), @operand(args[2]))
+    :read_carry => :read_carry(register(args[0]))
+    :compare => :compare(register(args[0]), register(args[1]), @operand(args[2]))
+    :multiply => :multiply(register(args[0]), register(args[1]), @operand(args[2]))
+    :multiply_high => :multiply_high(register(args[0]), register(args[1]), @operand(args[2]))
+    :shift => :shift(register(args[0]), register(args[1]), @operand(args[2]))
+    :min_digits => :min_digits(register(args[0]), register(args[1]), @operand(args[2]))
+    :max_digits => :max_digits(register(args[0]), register(args[1]), @operand(args[2]))
+    :add_digits => :add_digits(register(args[0]), register(args[1]), @operand(args[2]))
+    :multiply_digits => :multiply_digits(register(args[0]), register(args[1]), @operand(args[2]))
+    :load => :load(register(args[0]), register(args[1]), @operand(args[2]))
+    :store => :store(register(args[0]), register(args[1]), @operand(args[2]))
+    :branch => :branch(register(args[0]), @target(args[1]), @target(args[2]), @target(args[3]))
+    :jump => :jump(@operand(args[0]))
+    :call => :call(register(args[0]), @operand(args[1]))
+  }
+}
+
+fn Scope.operand(self, text: Str) -> Operand fails Mistake {
+  if syntax.is_like_register(text) { return :register(register(text)) }
+  if text.strip_prefix("-") is some(rest) and syntax.is_like_register(rest) {
+    return :negated(register(rest))
+  }
+
+  :constant(Constant.of(@value(text)) else fail too_large(text, "a constant", max_constant))
+}
+
+fn Scope.target(self, text: Str) -> Address fails Mistake {
+  Address.of(@value(text)) else fail too_large(text, "a branch address", max_address)
+}
+
+fn Scope.word(self, text: Str) -> Word fails Mistake {
+  Word.of(@value(text)) else fail too_large(text, "a word", max_value)
+}
+
+fn too_large(text: Str, place: Str, limit: Size) -> Mistake {
+  mistake(text, "doesn't fit in {place}, which is from -{limit} to {limit}")
+}
+
+fn Scope.value(self, text: Str) -> Int fails Mistake {
+  (position, offset) = match syntax.expression(text) {
+    :number(number) => return number
+    :next(offset) => (@next, offset)
+    :label(name, offset) => {
+      (@labels.get(name) else fail mistake(name, "isn't a label that any line defines"), offset)
+    }
+  }
+
+  // A program that's too long is reported on one line, and gives no words. So a line that refers to
+  // the part that doesn't fit gets a value that fits every place, and isn't blamed as well.
+  if not @program_fits and position > max_address { return 0 }
+  position + offset
+}
