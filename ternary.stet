@@ -4,6 +4,7 @@ pub module
 
 must only panic explicitly
 
+import ./src/assembler
 import ./src/instruction
 import ./src/listing
 import ./src/machine
@@ -27,6 +28,10 @@ pub type Fault = machine.Fault
 pub type Machine = machine.Machine
 pub type Stop = machine.Stop
 pub type TooLarge = machine.TooLarge
+
+pub type AssemblyError = assembler.AssemblyError
+pub type FaultyLine = assembler.FaultyLine
+pub type Program = assembler.Program
 
 // How many digits a word has.
 pub const word_size = word.word_size
@@ -56,6 +61,11 @@ pub fn unpack(bytes: [u8]) -> List<Word> fails PackingError {
 
 // Turns instructions into a packed program.
 pub fn assemble(program: [Instruction]) -> List<u8> { pack(program.map(each => each.encode())) }
+
+// Turns text into a packed program to load at an address, or reports every faulty line.
+pub fn assemble_text(text: Str, at: Address = 0) -> Program fails AssemblyError {
+  assembler.assemble(text, at)
+}
 
 // Lists a packed program as text, one line to a word. It fails just as loading it there would.
 pub fn list(bytes: [u8], at: Address = 0) -> Text fails PackingError | TooLarge {

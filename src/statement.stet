@@ -30,7 +30,7 @@ pub type Position = Int where -max_address <= it <= past_the_end
 pub const past_the_end = max_address + 2
 
 // What the names on a line stand for.
-pub data Scope { labels: read Map<Text, Position>, next: Position, program_fits: Bool }
+pub data Scope { labels: read Map<Text, Int>, next: Position, program_fits: Bool }
 
 // How many words a line takes. A faulty one takes what it most likely will when it's mended.
 pub fn size(line: Line) -> Size {

@@ -1,0 +1,148 @@
+import ternary { Address, FaultyLine, Machine, Word, assemble, assemble_text, pack }
+
+fn faulty_lines(text: Str, at: Address = 0) -> List<FaultyLine> {
+  _ = assemble_text(text, at) catch error { return error.lines }
+  []
+}
+
+fn faulty_numbers(text: Str, at: Address = 0) -> List<Int> {
+  faulty_lines(text, at).map(line => line.number)
+}
+
+const sum_text = """
+  ; adds 1 to 100
+        set r1, 100
+  loop: add r2, r2, r1   ; the total
+        add r1, r1, -1
+        branch r1, next, next, loop
+        halt
+  """
+
+test "the text that adds 1 to 100 gives the documented program, with either line end" {
+  program = assemble_text((sum_text + each("", "\n")).replace("\n", each("\n", "\r\n")))
+  expect program.bytes.size == 30
+  expect program.bytes == assemble([
+    :set(1, :constant(100)),
+    :add(2, 2, :register(1)),
+    :add(1, 1, :constant(-1)),
+    :branch(1, 4, 4, 1),
+    :halt,
+  ])
+  expect program.labels == Map.of_pairs([("loop", 1)])
+  expect program.line_at(3) == 5
+
+  var machine = Machine.new()
+  machine.load(program.bytes)
+  expect machine.run(1000) == :halted
+  expect machine.register(2) == Word(5050) and machine.cycles == 301
+}
+
+test "a program with data, at a negative start, leaves its result at a label" {
+  text = """
+           call r13, get
+           store r1, r0, out
+           halt
+    get:
+           load r-1, r0, table+1
+           set r1, -r-1
+           jump r13
+    table: word 7, %+--, table
+    out:   space 2
+    end:
+    """
+  program = assemble_text(text, at: -3)
+  expect program.start == -3 and program.bytes.size == 11 * 6
+  expect program.labels == Map.of_pairs([("get", 0), ("table", 3), ("out", 6), ("end", 8)])
+  for index, line in [1, 2, 3, 5, 6, 7, 8, 8, 8, 9, 9] { expect program.line_at(index - 3) == line }
+  for address in [-4, 8, Int.min_value(), Int.max_value()] {
+    expect program.line_at(address) is none
+  }
+
+  var machine = Machine.new()
+  machine.load(program.bytes, at: -3)
+  expect [3, 4, 5, 6, 7].map(address => machine.read(address).to_int()) == [7, 5, 3, 0, 0]
+  machine.jump_to(-3)
+  expect machine.run(100) == :halted and machine.cycles == 7
+  expect machine.read(program.labels["out"]) == Word(-5)
+}
+
+test "a negative label, a call and data give five words" {
+  text = "Back: jump Back\ncall r1, 9\nword 5, 0, 102945566047324"
+  expect assemble_text(text, at: -1).bytes
+    == assemble([:jump(:constant(-1)), :call(1, :constant(9))])
+      + pack([Word(5), Word(0), Word(102_945_566_047_324)])
+}
+
+test "`next` follows all of its line's words, and labels differ by case" {
+  expect assemble_text("a: word next, a, A\nspace 0\nA: word next-1", at: 10).bytes
+    == pack([Word(13), Word(10), Word(13), Word(13)])
+}
+
+test "text with no statements gives no bytes" {
+  program = assemble_text(each("", "\n", "; a comment\n\n \t\r\n;"))
+  expect program.bytes.is_empty() and program.labels.is_empty() and program.line_at(0) is none
+}
+
+test "every faulty line is reported once, in order, quoting its offending part" {
+  text = """
+    top: sett r1, 1
+    set r14, 0
+    jump nowhere
+    top: halt
+    add r1, r1
+    branch r1, top, 3281, top
+    set r1, 1743392201
+    r2: halt
+    jump top
+    """
+  lines = faulty_lines(text)
+  expect lines.map(line => line.number) == [1, 2, 3, 4, 5, 6, 7, 8]
+  for index, part in ["sett", "r14", "nowhere", "top", "add", "3281", "1743392201", "r2"] {
+    expect lines[index].reason.starts_with("`{part}` ")
+  }
+}
+
+test "the error prints a line for each faulty one, with only its first fault" {
+  var printed = ""
+  _ = assemble_text("a:\na: nop\n: nop\n1a: nop\nnext:\nb: c: halt\nhalt", at: 3277) catch error {
+    printed = "{error}"
+  }
+
+  expect printed == """
+    line 2: `a` is already defined, on line 1
+    line 3: `:` has no label before it
+    line 4: `1a` isn't a label, which is letters, digits and underscores with no digit first
+    line 5: `next` can't be a label, since `next` and names like registers' are reserved
+    line 6: `c:` isn't the name of an instruction, `word` or `space`
+    line 7: `halt` doesn't fit in memory, whose last address is 3280
+    """
+}
+
+test "a repeated label keeps its first address" {
+  expect faulty_numbers("a: halt\na: halt\nbranch r0, 0, 0, a+3280") == [2]
+}
+
+test "a label may follow the last address, but a branch can't go there" {
+  program = assemble_text("halt\nset r1, end\nend:", at: 3279)
+  expect program.bytes == assemble([:halt, :set(1, :constant(3281))])
+  expect program.labels["end"] == 3281
+  expect faulty_numbers("halt\nbranch r1, 0, 0, {each("end", "next")}\nend: space 0", 3279) == [2]
+}
+
+test "a program may fill the memory" {
+  expect assemble_text("space 6561", at: -3280).bytes == List.filled(39_366, u8(121))
+}
+
+test "a program that passes the last address is reported on the first line that doesn't fit" {
+  expect faulty_numbers("halt\n".repeat(4), at: 3279) == [3]
+  expect faulty_numbers("word 1, 2, 3\nhalt", at: 3279) == [1]
+  expect faulty_numbers("space 6562", at: -3280) == [1]
+  expect faulty_numbers("space 99999999999999999999\n".repeat(each(1, 200)), at: -3280) == [1]
+}
+
+test "a line that refers past the end isn't blamed too, but other faults still are" {
+  expect faulty_numbers(sum_text, at: 3277) == [6]
+  expect faulty_numbers("jump end\nspace 99999999999999999999\nend: branch r0, end, next, 0") == [2]
+  expect faulty_numbers("branch r0, end, 3281, 0\nhalt\nend: jump lost\nhalt", 3280) == [1, 2, 3]
+  expect faulty_numbers("halt\nsett\nhalt", at: 3280) == [2]
+}
