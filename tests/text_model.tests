@@ -1,0 +1,157 @@
+// Writes generated programs as text, and compares what's assembled with what they were made from.
+import random
+import ternary { Address, Instruction, Machine, Word, assemble_text, list, pack }
+import /src/plain { Digits, largest, value_of }
+
+// With only three labels, many are repeated and many are missing.
+type Name = a | halt | r1x
+type Offset = Int where -3 <= it <= 3
+type Value = decimal(Int) | digits(Digits) | label(Name, Offset) | next(Offset)
+type Count = Int where 0 <= it <= 4
+type Statement = nothing | set(Value) | branch(Value) | word(Value, Count) | space(Count) | unknown
+data Line { label: Name?, statement: Statement, is_spaced: Bool, ends_in_crlf: Bool }
+
+fn Value.written(self, gap: Str) -> Text {
+  (name, offset) = match self {
+    :decimal(number) => return "{number}"
+    :digits(digits) => return "%" + digits.reversed().map(d => ["-", "0", "+"][d + 1]).join("")
+    :label(label, offset) => (label.name, offset)
+    :next(offset) => ("next", offset)
+  }
+
+  if offset == 0 { return name }
+  [name, if offset < 0 { "-" } else { "+" }, "{offset.abs()}"].join(gap)
+}
+
+fn Line.written(self) -> Text {
+  gap = if @is_spaced { " \t" } else { "" }
+  label = if @label is some(name) { "{name.name}{gap}:" } else { "" }
+  statement = match @statement {
+    :nothing => ""
+    :set(value) => "set {gap}r-1{gap},{gap}{value.written(gap)}"
+    :branch(value) => "branch r2,0,{gap}{value.written(gap)}{gap},1"
+    :word(value, ones) => "word\t{value.written(gap)}" + "{gap},{gap}1".repeat(ones)
+    :space(count) => "space {gap}{count}"
+    :unknown => "nop"
+  }
+
+  comment = if @is_spaced { "; a: word 1, é" } else { "" }
+  ["", label, statement, comment].join(gap) + if @ends_in_crlf { "\r\n" } else { "\n" }
+}
+
+fn Line.size(self) -> Int {
+  match @statement {
+    :nothing => 0
+    :word(_, ones) => 1 + ones
+    :space(count) => count
+    else => 1
+  }
+}
+
+type Model { lines: List<Line>, at: Int }
+
+fn Model.address(self, index: Int) -> Int { @at + @lines[..index].sum(line => line.size()) }
+
+fn Model.definition(self, name: Name) -> Int? { @lines.find_where(line => line.label == name) }
+
+// Returns none if the value is undefined, or beyond the limit.
+fn Model.value(self, value: Value, index: Int, limit: Int) -> Int? {
+  (address, offset) = match value {
+    :decimal(number) => (0, number)
+    :digits(digits) => (0, value_of(digits))
+    :label(name, offset) => (@address(try @definition(name)), Int(offset))
+    :next(offset) => (@address(index + 1), Int(offset))
+  }
+
+  if address > 3280 and @address(@lines.size) > 3281 { return 0 }
+  if -limit <= address + offset <= limit { address + offset } else { none }
+}
+
+// Returns none if the line is faulty.
+fn Model.words(self, index: Int) -> List<Word>? {
+  line = @lines[index]
+  if line.label is some(name) and @definition(name) != index { return none }
+  if @address(index) <= 3281 < @address(index + 1) { return none }
+  match line.statement {
+    :nothing => List<Word>()
+    :set(x) => [Instruction.set(-1, :constant(try @value(x, index, 1_743_392_200))).encode()]
+    :branch(x) => [Instruction.branch(2, 0, try @value(x, index, 3280), 1).encode()]
+    :word(x, ones) => [Word(try @value(x, index, largest))] + List.filled(ones, Word(1))
+    :space(count) => List.filled(count, Word.zero())
+    :unknown => none
+  }
+}
+
+fn Model.faulty(self) -> List<Int> {
+  List.filled_by(@lines.size, index => index).filter(index => @words(index) is none)
+}
+
+fn expect_to_follow(model: Model) {
+  text = model.lines.map(line => line.written()).join("")
+  program = assemble_text(text, model.at) catch error {
+    expect not error.lines.is_empty()
+    expect error.lines.map(line => line.number - 1) == model.faulty()
+    return
+  }
+
+  var machine = Machine.new()
+  machine.load(program.bytes, model.at)
+  expect program.bytes.size == 6 * (model.address(model.lines.size) - model.at)
+  expect program.labels.size == model.lines.count(line => line.label is not none)
+  for index, line in model.lines {
+    start = model.address(index)
+    if line.label is some(name) { expect program.labels[name.name] == start }
+    for offset, word in (model.words(index) else panic("line {index + 1} is faulty")) {
+      expect machine.read(start + offset) == word
+      expect program.line_at(start + offset) == index + 1
+    }
+  }
+}
+
+test "text gives the words, labels and faults that the model does" (lines: List<Line>) {
+  var model = Model { lines, at: each(-3280, -2, 3270, 3280) }
+  expect_to_follow(model)
+
+  // Few generated programs are sound, so take out faulty lines until what's left is.
+  while model.faulty().first() is some(index) {
+    model.lines.remove(index)
+    expect_to_follow(model)
+  }
+}
+
+fn expect_round_trip(words: [Word], at: Address) {
+  bytes = pack(words)
+  expect assemble_text(list(bytes, at), at).bytes == bytes
+}
+
+test "the listing of any instructions and data assembles to the same bytes" (
+  instructions: List<Instruction>,
+  values: List<Digits>,
+) {
+  words = instructions.map(each => each.encode()) + values.map(digits => Word(value_of(digits)))
+  for at in [-3280, -1, 0, min(3281 - words.size, 3280)] { expect_round_trip(words, at) }
+}
+
+test "so does that of every opcode and mode, with spare fields set and at their limits" {
+  var words = List<Word>()
+  for opcode in -13..=13 {
+    for (a, b) in [(0, 0), (-13, 0), (0, 1), (13, -2)] {
+      for mode in -1..=1 {
+        for number in [0, -1, 13, -14, 3280, -3280, 3281, 1_743_392_200, -1_743_392_200] {
+          words.push(Word((((opcode * 27 + a) * 27 + b) * 3 + mode) * 3.pow(20) + number))
+        }
+      }
+    }
+  }
+
+  expect_round_trip(words, each(-3280, -1, 3281 - words.size))
+}
+
+test "so does that of a memory that's full of branches" {
+  var rng = random.new(1)
+  words = List.filled_by(6561, index => {
+    Instruction.branch(1, 3280 - index, rng.below(6561) - 3280, rng.below(6561) - 3280).encode()
+  })
+
+  expect_round_trip(words, -3280)
+}
