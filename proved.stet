@@ -1,7 +1,10 @@
 // Laws about several calls, made through the public module. This file is only here for its proofs.
 import ./src/instruction { decoding_undoes_encoding }
 import ./src/word { value_decides_digits }
-import ./ternary { Address, Fault, Instruction, Machine, Stop, Word }
+import ./src/packing
+import ./ternary {
+  Address, Fault, Instruction, Machine, PackingError, Program, Stop, TooLarge, Word,
+}
 
 pub fn print_then_parse(word: Word) -> Word? {
   claim result == word
@@ -47,6 +50,44 @@ pub fn assemble_then_load(edit machine: Machine, program: [Instruction], at: Add
     value_decides_digits(machine.read(at + i), program[i].encode())
     decoding_undoes_encoding(program[i])
   }
+}
+
+// Text that's accepted always loads at its start, and changes only addresses that came from a line.
+pub fn load_program(edit machine: Machine, program: Program) {
+  claim succeeds
+  claim every address: Address {
+    if program.line_at(address) is none {
+      machine.read(address) == (old machine).read(address)
+    } else {
+      machine.read(address).value() == packing.packed_value(program.bytes, address - program.start)
+    }
+  }
+
+  machine.load(program.bytes, program.start)
+}
+
+type Answer = accepted | packing(PackingError) | too_large(TooLarge)
+
+// Listing refuses just what loading does, whatever the machine holds, and with the same error.
+pub fn list_and_load_agree(edit machine: Machine, bytes: [u8], at: Address) -> Bool {
+  claim result
+
+  var listing = Answer.accepted, loading = Answer.accepted
+  _ = ternary.list(bytes, at) catch error {
+    listing = match error {
+      PackingError(cause) => :packing(cause)
+      TooLarge(cause) => :too_large(cause)
+    }
+  }
+
+  machine.load(bytes, at) catch error {
+    loading = match error {
+      PackingError(cause) => :packing(cause)
+      TooLarge(cause) => :too_large(cause)
+    }
+  }
+
+  listing == loading
 }
 
 // Stepping and running give the same stop or fault, and leave the same machine.

@@ -64,10 +64,18 @@ pub fn assemble(program: [Instruction]) -> List<u8> { pack(program.map(each => e
 
 // Turns text into a packed program to load at an address, or reports every faulty line.
 pub fn assemble_text(text: Str, at: Address = 0) -> Program fails AssemblyError {
+  claim if succeeds { result.start == at }
+  claim if fails error { error.is_in_order() }
+  claim never panics
+  claim terminates
+
   assembler.assemble(text, at)
 }
 
 // Lists a packed program as text, one line to a word. It fails just as loading it there would.
 pub fn list(bytes: [u8], at: Address = 0) -> Text fails PackingError | TooLarge {
+  claim never panics
+  claim terminates
+
   listing.list(bytes, at)
 }

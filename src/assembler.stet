@@ -18,9 +18,14 @@ pub type Program {
   // The line that each word came from.
   line_numbers: List<Int>,
 }
+  // It loads at its start.
+  claim @bytes.size == 6 * @line_numbers.size and @start + @line_numbers.size <= 3281
+  claim @bytes.all(byte => byte <= 242)
 
 // The number of the line that an address came from, or none if it's outside the program.
 pub fn Program.line_at(self, address: Int) -> Int? {
+  claim (result is not none) == (@start <= address < @start + @bytes.size / 6)
+
   if not @start <= address < @start + @line_numbers.size { return none }
   @line_numbers[address - @start]
 }
@@ -40,11 +45,85 @@ AssemblyError is Shown {
 }
 
 pub fn assemble(text: Str, at: Address) -> Program fails AssemblyError {
-  lines = syntax.lines(text)
-  layout = Layout(lines, at)
+  from_lines(syntax.lines(text), at)
+}
 
+fn from_lines(lines: [Line], at: Address) -> Program fails AssemblyError {
+  proved require syntax.are_in_order(lines)
+
+  // Nothing is added to the lines' words.
+  claim if succeeds {
+    result.start == at and result.bytes.size == 6 * (address_of(lines, at, lines.size) - at)
+  }
+
+  // Every label is at its line's address, and there are no others.
+  claim if succeeds {
+    every i in 0..lines.size {
+      if lines[i].label is some(label) { result.labels.get(label) == address_of(lines, at, i) }
+    }
+  }
+
+  claim if succeeds {
+    every label, _ in result.labels {
+      any line in lines { line.label == label }
+    }
+  }
+
+  // Each address holds its line's word, worked out from those labels, and is traced to that line.
+  claim if succeeds {
+    every i in 0..lines.size {
+      every address in address_of(lines, at, i)..address_of(lines, at, i + 1) {
+        result.line_at(address) == lines[i].number
+          and packing.packed_value(result.bytes, address - at) == value_in(
+            lines[i],
+            result.labels,
+            address_of(lines, at, i + 1),
+            address - address_of(lines, at, i),
+          )
+      }
+    }
+  }
+
+  claim if fails error { error.is_in_order() }
+
+  layout = Layout(lines, at)
   var words = List<Word>(), line_numbers = List<Int>(), faulty = List<FaultyLine>()
   for index, line in lines {
+    invariant every j in 0..faulty.size {
+      every i in 0..j { faulty[i].number < faulty[j].number }
+    }
+
+    invariant every each in faulty { index > 0 and 1 <= each.number <= lines[index - 1].number }
+    invariant if faulty.is_empty() {
+      layout.positions[index] <= 3281
+        and words.size == layout.positions[index] - at
+        and line_numbers.size == words.size
+    }
+
+    invariant if faulty.is_empty() {
+      every i in 0..=index { layout.positions[i] == address_of(lines, at, i) }
+    }
+
+    invariant if faulty.is_empty() {
+      every i in 0..index {
+        if lines[i].label is some(label) { layout.labels.get(label) == layout.positions[i] }
+      }
+    }
+
+    invariant if faulty.is_empty() and layout.positions[lines.size] <= 3281 {
+      every i in 0..index {
+        every address in layout.positions[i]..layout.positions[i + 1] {
+          line_numbers[address - at] == lines[i].number
+            and words[address - at].value() == value_in(
+              lines[i],
+              layout.labels,
+              layout.positions[i + 1],
+              address - layout.positions[i],
+            )
+        }
+      }
+    }
+
     written = layout.words(line, index) catch problem {
       faulty.push(FaultyLine { number: line.number, reason: problem.reason })
       continue
@@ -72,8 +151,12 @@ type Layout {
 }
 
 fn Layout.new(lines: [Line], at: Address) -> Layout {
+  claim result.places(lines, at)
+
   var layout = Layout { positions: [at], labels: Map(), label_lines: Map() }
   for index, line in lines {
+    invariant layout.places(lines[..index], at)
+
     start = layout.positions[index]
     if line.label is some(label) and not layout.labels.has(label) {
       layout.labels[label] = start
@@ -88,6 +171,9 @@ fn Layout.new(lines: [Line], at: Address) -> Layout {
 
 // What `statement.words` gives for a line, if its label is sound and it has room too.
 fn Layout.words(self, line: Line, index: Size) -> List<Word> fails Mistake {
+  proved require index + 1 < @positions.size and statement.are_positions(@labels)
+  proved require if line.label is some(label) { @label_lines.has(label) }
+
   if line.label is some(label) {
     syntax.check_label(label)
     first = @label_lines[label]
@@ -96,10 +182,60 @@ fn Layout.words(self, line: Line, index: Size) -> List<Word> fails Mistake {
 
   (start, next) = (@positions[index], @positions[index + 1])
   program_fits = @positions.last() != past_the_end
-  words = statement.words(line, Scope { labels: @labels, next, program_fits })
+  words = statement.words(line, Scope(@labels, next, program_fits))
   if start != past_the_end and next == past_the_end {
     fail mistake(line.statement, "doesn't fit in memory, whose last address is {max_address}")
   }
 
   words
+}
+
+// The rest is for proofs.
+
+spec fn Layout.places(self, lines: [Line], at: Int) -> Bool {
+  @positions.size == lines.size + 1
+    and @positions[0] == at
+    and (every i in 0..lines.size {
+      @positions[i + 1] == min(@positions[i] + statement.size(lines[i]), past_the_end)
+    })
+    and (every j in 0..=lines.size {
+      every i in 0..=j { @positions[i] <= @positions[j] }
+    })
+    and (every line in lines {
+      if line.label is some(label) { @labels.has(label) }
+    })
+    and every label, address in @labels {
+      any i in 0..lines.size {
+        lines[i].label == label
+          and address == @positions[i]
+          and @label_lines.get(label) == lines[i].number
+      }
+    }
+}
+
+// Where a line's words begin: after those of all the lines before it.
+spec fn address_of(lines: [Line], at: Int, index: Int) -> Int {
+  if 0 < index <= lines.size {
+    address_of(lines, at, index - 1) + statement.size(lines[index - 1])
+  } else {
+    at
+  }
+}
+
+// The value of one of a line's words, or none if the line is faulty or has no such word.
+spec fn value_in(line: Line, labels: Map<Text, Int>, next: Int, index: Int) -> Int? {
+  opaque
+
+  if not (-3280 <= next <= 3281 and statement.are_positions(labels)) { return none }
+  if statement.words(line, Scope(labels, next, program_fits: true)) returns written {
+    if line.name() == "space" { 0 } else { written.get(index)?.value() }
+  } else {
+    none
+  }
+}
+
+pub spec fn AssemblyError.is_in_order(self) -> Bool {
+  @lines.size > 0 and every j in 0..@lines.size {
+    @lines[j].number >= 1 and every i in 0..j { @lines[i].number < @lines[j].number }
+  }
 }

@@ -30,10 +30,24 @@ pub type Position = Int where -max_address <= it <= past_the_end
 pub const past_the_end = max_address + 2
 
 // What the names on a line stand for.
-pub data Scope { labels: read Map<Text, Int>, next: Position, program_fits: Bool }
+pub type Scope { labels: read Map<Text, Int>, next: Position, program_fits: Bool }
+  claim are_positions(@labels)
+
+pub fn Scope.new(labels: Map<Text, Int>, next: Position, program_fits: Bool) -> Scope {
+  proved require are_positions(labels)
+
+  Scope { labels, next, program_fits }
+}
+
+pub spec fn are_positions(labels: Map<Text, Int>) -> Bool {
+  every _, position in labels { -max_address <= position <= past_the_end }
+}
 
 // How many words a line takes. A faulty one takes what it most likely will when it's mended.
 pub fn size(line: Line) -> Size {
+  claim never panics
+  claim terminates
+
   match line.name() {
     "" => 0
     "word" => line.operands().size
@@ -44,6 +58,11 @@ pub fn size(line: Line) -> Size {
 
 // The words that a line spells out. A `space` gives none, since its zeros may not fit in memory.
 pub fn words(line: Line, scope: Scope) -> List<Word> fails Mistake {
+  // The two passes agree on how many words a line has.
+  claim if succeeds {
+    result.size == if line.name() == "space" { 0 } else { size(line) }
+  }
+
   match line.name() {
     "" => []
     "word" => {

@@ -1,7 +1,7 @@
 // The words of a line, where `table` is 40 and `next` is 7.
 fn words_of(text: Str) -> List<Word> fails Mistake {
   labels = Map<Text, Int>.of_pairs([("table", 40)])
-  words(line_of(text), Scope { labels, next: 7, program_fits: true })
+  words(line_of(text), Scope(labels, next: 7, program_fits: true))
 }
 
 fn line_of(text: Str) -> Line { Line { number: 1, label: none, statement: text } }

@@ -29,8 +29,12 @@ const signs = ascii_set("+-")
 
 // Leaves out comments, and the lines that have nothing else.
 pub fn lines(text: Str) -> List<Line> {
+  claim are_in_order(result)
+
   var found = List<Line>()
   for index, whole in text.lines() {
+    invariant are_in_order(found) and every line in found { line.number <= index }
+
     code = whole.cut(';').0.trim_chars(blanks)
     if code.is_empty() { continue }
 
@@ -45,6 +49,12 @@ pub fn lines(text: Str) -> List<Line> {
   }
 
   found
+}
+
+pub spec fn are_in_order(found: [Line]) -> Bool {
+  every j in 0..found.size {
+    found[j].number >= 1 and every i in 0..j { found[i].number < found[j].number }
+  }
 }
 
 // The statement's name, which is empty if the line has only a label.
