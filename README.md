@@ -23,7 +23,7 @@ fn main() {
   Console.print("{stop}: {total} is {total.to_int()}, in {machine.cycles} cycles")
 }
 ```
-It prints `halted: +-+0-+00+ is 5050, in 301 cycles`. demo/main.stet is a longer one, which `stet build demo/main.stet -o tmp/demo && tmp/demo` builds and runs.
+It prints `halted: +-+0-+00+ is 5050, in 301 cycles`. demo/main.stet is a longer one, which `stet build demo/main.stet -o tmp/demo && tmp/demo` builds and runs. You can also [write a program as text](#programs-as-text), with labels in place of addresses.
 
 ## Words
 A `Word` is two bit masks, `plus` and `minus`, and holds any number within ±102,945,566,047,324. It prints highest digit first, so 5, which is 9 − 3 − 1, is `+--`.
@@ -75,6 +75,78 @@ Below, a and b are registers. x is `:constant(n)` within ±1,743,392,200, `:regi
 
 bench/main.stet measures the speed. On one core of a shared server, its loops ran 150 to 250 million instructions a second, and about 70 million for the one that multiplies.
 
+## Programs as text
+This assembles a text, runs it, reads its result by name and lists it back. To try other programs without recompiling, read the text from a file.
+
+```stet
+import club/ternary { Address, Machine }
+
+const text = """
+  ; adds 1 to 100
+         set r1, 100
+  loop:  add r2, r2, r1   ; the total
+         add r1, r1, -1
+         branch r1, next, next, loop
+         store r2, r0, total
+         halt
+  total: space 1
+  """
+
+fn main() {
+  program = ternary.assemble_text(text)
+  var machine = Machine.new()
+  machine.load(program.bytes, at: program.start)
+  machine.jump_to(program.start)
+  stop = machine.run(1000)
+
+  if program.line_at(machine.counter) is some(line) { Console.print("{stop} on line {line}") }
+  if Address.of(program.labels["total"]) is some(address) {
+    Console.print("the total is {machine.read(address).to_int()}")
+  }
+
+  for line in ternary.list(program.bytes, at: program.start).lines() { Console.print(line) }
+}
+```
+It prints:
+```text
+halted on line 7
+the total is 5050
+set r1, 100 ; 0
+at_1: add r2, r2, r1 ; 1
+add r1, r1, -1 ; 2
+branch r1, at_4, at_4, at_1 ; 3
+at_4: store r2, r0, 6 ; 4
+halt ; 5
+halt ; 6
+```
+
+A line has an optional label with a colon, an optional statement, and an optional comment from `;` on. It ends in LF, CRLF or the end of the text. Spaces and tabs may surround its parts.
+
+| Part | How it's written | Examples |
+|-|-|-|
+| Instruction | Its name in lower case, and then its operands in the order of the table above, separated by commas | `add r2, r2, r1` |
+| Data | `word` and one or more values, or `space` and a decimal count of zero words, from 0 up | `word 7, %+--, table`, `space 2` |
+| Register | `r-13` to `r13` | `r0`, `r-2` |
+| x | A register, a negated one or a value | `r2`, `-r2`, `-r-2`, `100` |
+| Value | A decimal number, `%` and 1 to 30 ternary digits, or a label or `next` with an optional decimal offset | `-5`, `%+--`, `table+2`, `next - 1` |
+| Label | ASCII letters, digits and underscores, with no digit first. Case matters. It can't be `next`, `r`, or `r` followed by only digits | `loop`, `Table_2` |
+
+A label is the address where its line's words would begin, and may be used before it's defined. `next` is the address just after its line's words. A value has to fit its place, as a constant, a branch address or a word. Nothing wraps.
+
+`ternary.assemble_text(text, at: 0)` returns a `Program`:
+
+| Read | For |
+|-|-|
+| `bytes`, `start` | The packed words, and the address to load them at. Loading doesn't move the counter, so call `jump_to` as well |
+| `labels` | A Map from each label to its address. A label after the last word of memory is 3,281, which is no address, so check with `Address.of` before you `read` it |
+| `line_at(address)` | The line that an address came from, or none. After a fault, `line_at(machine.counter)` is where it happened |
+
+If any line is faulty, it gives no program and fails with an `AssemblyError`. Its `lines` has each faulty line once, in order, with its `number` (from 1) and a `reason`. It prints a line for each, such as ``line 2: `r14` isn't one of the registers, r-13 to r13``. A label on a faulty line still counts as defined, and a repeated label is the later line's fault. A program that passes the last address is reported only on the first line that doesn't fit.
+
+There's no limit on a text's size. Texts of 10 MB took at most 0.3 s and 450 MB, the worst being those with millions of faulty lines.
+
+`ternary.list(bytes, at: 0)` gives one line for each word, with its address as a comment, and that text assembles at the same start to the same bytes. It fails just as `load` would. Bytes don't say what's data, so any word that's an instruction is listed as one, like the last zero above, and the rest as `word`. Where a branch, or a jump or a call to a constant, goes to an address in the program, that line gets a label such as `at_4` or `at_minus_4`.
+
 ## What's proved
 Of words:
 - A word's masks never overlap, each number has just one word, and `Word(n)`, `to_int()` and `digit` agree with what its digits are worth.
@@ -100,11 +172,21 @@ Of the machine:
 - A run allocates nothing in this package's native build. That isn't checked again in your program, or for JavaScript.
 - A new machine is all zero, and `set_register`, `write` and `jump_to` change just what they name.
 
+Of programs as text:
+- `assemble_text` and `list` end and never panic, whatever the text or the bytes.
+- An accepted program loads at its start, and changes only the addresses that came from a line.
+- It holds each line's words, in order, and nothing else. Every label is at its line's address, and each address is traced to its line. The words are worked out from those same labels, and from a `next` that's just after the line. Reading the lines, and which words a statement stands for, are only tested.
+- An error names at least one line, in order, and none twice.
+- `list` refuses just what `load` does, with the same error.
+
 These proofs don't cover running out of memory. The ones about several calls are in proved.stet.
 
 ## What's only tested
 These are tested against versions that use ordinary integers or one digit at a time, or on cases worked by hand:
 - Which number each opcode and mode has, and where each field lies in the word. The proofs only say that encoding and decoding agree.
+- How a text is cut into numbered lines, what each statement and value stands for, and which lines are faulty.
+- What a listing says, and that it assembles to the same bytes.
+- That assembling is quick for a large text.
 - The wording of errors.
 - The ranges of registers, addresses and constants.
 
