@@ -1,7 +1,8 @@
 # Notes
 
 ## Open questions
-- **When a text passes the last address, is a line that refers past the end faulty too?** I took it not to be, since that program is to be reported "only on the first line that doesn't fit". So the text that adds 1 to 100, at 3,277, gives one error, for its `halt`, though its branch's `next` is then 3,281. In a program that fits, a branch to 3,281 is a fault.
+- **Should listing refuse a name that can't be a label,** such as `next`, `r1` or `my loop`? Writing it would break rule 8, so I ignore it, like a name outside the program. Refusing it would tell the caller, but gives `list` a new error for today's callers to handle. The labels that assembling gives are never such names.
+- **What if one of my names is spelled like a made-up label,** such as `at_4` for address 1, while address 4 needs one? To keep rules 8 and 11, the made-up label gives way, and becomes `at_4_`. It does so even if my `at_4` isn't shown, because it's outside the program or another name comes first.
 
 ## Rules that must always hold
 1. Negating any word is exact, and never overflows.
@@ -11,9 +12,11 @@
 5. Adding and multiplying lose nothing: what doesn't fit in the word is in the carry digit or the high word.
 6. The machine runs what's in its memory now, and gives the same registers, carry and cycle count whether I step it or run it.
 7. No program can crash or hang the program that's running it.
-8. The listing of any bytes that load, assembled at the same start, gives exactly those bytes.
+8. The listing of any bytes that load, with any names, assembled at the same start, gives exactly those bytes.
 9. Text that's accepted loads at its start as just the words that I wrote, with every label at its line's address.
 10. No text can crash or hang the program that's assembling it.
+11. In a listing, a name appears only on the line of its own address, and as a target only for that address.
+12. With no names, a listing has only made-up labels, `at_4` or `at_minus_4`, on just the lines that are targets.
 
 ## Other rules
 - If a program has several faults, `load` reports too little room first, then the first bad byte, and then a word that's cut short. An empty program loads, and changes nothing.
@@ -22,6 +25,7 @@
 - A machine only finds a halt by stepping on it, so `run(0)` always returns `:paused`.
 - `Word.parse` accepts leading zeros, up to 30 digits in all, and no spaces.
 - A faulty line still takes room, which decides the addresses after it: one word for an instruction or an unknown name, one for each of a `word`'s operands, and none for a `space` whose count can't be read. A repeated label keeps its first address.
+- When a program passes the last address, a line that only refers past the end isn't blamed as well. In a program that fits, a branch to 3,281 is a fault.
 - A line with several faults is reported for the first of these: its label, its name, a missing or extra operand, its operands from left to right, and passing the last address.
 - Spaces and tabs may come before a label's colon and around an offset's sign, but not inside a number or a register, or after the minus that negates one. An offset has one sign, so `table+-2` is a fault.
 - Decimal numbers, in registers too, may have leading zeros, and `-0` is 0. A `space` count has no sign.
