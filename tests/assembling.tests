@@ -127,6 +127,7 @@ test "a label may follow the last address, but a branch can't go there" {
   expect program.bytes == assemble([:halt, :set(1, :constant(3281))])
   expect program.labels["end"] == 3281
   expect faulty_numbers("halt\nbranch r1, 0, 0, {each("end", "next")}\nend: space 0", 3279) == [2]
+  expect faulty_numbers("branch r1, next, next, next", at: 3280) == [1]
 }
 
 test "a program may fill the memory" {
