@@ -73,9 +73,11 @@ pub fn assemble_text(text: Str, at: Address = 0) -> Program fails AssemblyError 
 }
 
 // Lists a packed program as text, one line to a word. It fails just as loading it there would.
-pub fn list(bytes: [u8], at: Address = 0) -> Text fails PackingError | TooLarge {
+// A line is labelled with its address's name, if `names` has one, as a Program's `labels` do.
+pub fn list(bytes: [u8], at: Address = 0, names: Map<Text, Int> = Map()) -> Text
+    fails PackingError | TooLarge {
   claim never panics
   claim terminates
 
-  listing.list(bytes, at)
+  listing.list(bytes, at, names)
 }

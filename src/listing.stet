@@ -2,29 +2,57 @@
 import ./instruction { Address, Constant, Instruction, Operand }
 import ./machine { Machine, TooLarge }
 import ./packing { PackingError }
+import ./syntax
 import ./word { Word, groups_per_word }
 
-pub fn list(bytes: [u8], at: Address) -> Text fails PackingError | TooLarge {
+pub fn list(bytes: [u8], at: Address, names: Map<Text, Int>) -> Text fails PackingError | TooLarge {
   // A real load decides what's refused, so that the two can't differ.
   var machine = Machine.new()
   machine.load(bytes, at)
   end = at + bytes.size / groups_per_word
 
-  var labelled = Set<Int>()
+  var targeted = Set<Int>()
   for address in at..end {
     instruction = Instruction.decode(machine.read(address)) else continue
-    for target in targets(instruction) {
-      if at <= target < end { labelled.add(target) }
-    }
+    for target in targets(instruction) { targeted.add(target) }
   }
 
+  labels = choose_labels(at, end, names, targeted)
   var text = ""
   for address in at..end {
-    if labelled.has(address) { text.add("{label(address)}: ") }
-    text.add("{statement(machine.read(address), labelled)} ; {address}\n")
+    if labels.get(address) is some(label) { text.add("{label}: ") }
+    text.add("{statement(machine.read(address), labels)} ; {address}\n")
   }
 
   text
+}
+
+// The label of each line that has one, by its address.
+type Labels = Map<Int, Text>
+
+fn choose_labels(at: Address, end: Int, names: Map<Text, Int>, targeted: Set<Int>) -> Labels {
+  var labels = Labels()
+  for name, address in names {
+    // A name that can't be a label wouldn't assemble, or would be read as something else.
+    if not (at <= address < end and syntax.is_label(name)) { continue }
+    if labels.get(address) is some(earlier) and earlier < name { continue }
+    labels[address] = name
+  }
+
+  for address in targeted {
+    if at <= address < end and not labels.has(address) {
+      labels[address] = made_up_label(address, names)
+    }
+  }
+
+  labels
+}
+
+// It gives way to every name, even one that isn't shown, so no name is seen at another's address.
+fn made_up_label(address: Constant, names: Map<Text, Int>) -> Text {
+  var label = if address < 0 { "at_minus_{-address}" } else { "at_{address}" }
+  while names.has(label) { label.push('_') }
+  label
 }
 
 // The addresses that an instruction names as places to go.
@@ -36,7 +64,7 @@ fn targets(instruction: Instruction) -> List<Int> {
   }
 }
 
-fn statement(word: Word, labelled: Set<Int>) -> Text {
+fn statement(word: Word, labels: Labels) -> Text {
   instruction = Instruction.decode(word) else return "word {word.to_int()}"
   match instruction {
     :halt => "halt"
@@ -55,10 +83,10 @@ fn statement(word: Word, labelled: Set<Int>) -> Text {
     :load(a, b, x) => "load r{a}, r{b}, {operand(x)}"
     :store(a, b, x) => "store r{a}, r{b}, {operand(x)}"
     :branch(a, minus, zero, plus) => {
-      "branch r{a}, {target_text(minus, labelled)}, {target_text(zero, labelled)}, {target_text(plus, labelled)}"
+      "branch r{a}, {target_text(minus, labels)}, {target_text(zero, labels)}, {target_text(plus, labels)}"
     }
-    :jump(x) => "jump {destination(x, labelled)}"
-    :call(a, x) => "call r{a}, {destination(x, labelled)}"
+    :jump(x) => "jump {destination(x, labels)}"
+    :call(a, x) => "call r{a}, {destination(x, labels)}"
   }
 }
 
@@ -70,14 +98,10 @@ fn operand(x: Operand) -> Text {
   }
 }
 
-fn destination(x: Operand, labelled: Set<Int>) -> Text {
-  if x is :constant(address) { target_text(address, labelled) } else { operand(x) }
+fn destination(x: Operand, labels: Labels) -> Text {
+  if x is :constant(address) { target_text(address, labels) } else { operand(x) }
 }
 
-fn target_text(address: Constant, labelled: Set<Int>) -> Text {
-  if labelled.has(address) { label(address) } else { "{address}" }
-}
-
-fn label(address: Constant) -> Text {
-  if address < 0 { "at_minus_{-address}" } else { "at_{address}" }
+fn target_text(address: Constant, labels: Labels) -> Text {
+  if labels.get(address) is some(label) { label } else { "{address}" }
 }
