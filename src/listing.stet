@@ -11,13 +11,16 @@ pub fn list(bytes: [u8], at: Address, names: Map<Text, Int>) -> Text fails Packi
   machine.load(bytes, at)
   end = at + bytes.size / groups_per_word
 
-  var targeted = Set<Int>()
+  var labels = named_lines(at, end, names)
   for address in at..end {
     instruction = Instruction.decode(machine.read(address)) else continue
-    for target in targets(instruction) { targeted.add(target) }
+    for target in targets(instruction) {
+      if at <= target < end and not labels.has(target) {
+        labels[target] = made_up_label(target, names)
+      }
+    }
   }
 
-  labels = choose_labels(at, end, names, targeted)
   var text = ""
   for address in at..end {
     if labels.get(address) is some(label) { text.add("{label}: ") }
@@ -30,19 +33,13 @@ pub fn list(bytes: [u8], at: Address, names: Map<Text, Int>) -> Text fails Packi
 // The label of each line that has one, by its address.
 type Labels = Map<Int, Text>
 
-fn choose_labels(at: Address, end: Int, names: Map<Text, Int>, targeted: Set<Int>) -> Labels {
+fn named_lines(at: Address, end: Int, names: Map<Text, Int>) -> Labels {
   var labels = Labels()
   for name, address in names {
     // A name that can't be a label wouldn't assemble, or would be read as something else.
     if not (at <= address < end and syntax.is_label(name)) { continue }
     if labels.get(address) is some(earlier) and earlier < name { continue }
     labels[address] = name
-  }
-
-  for address in targeted {
-    if at <= address < end and not labels.has(address) {
-      labels[address] = made_up_label(address, names)
-    }
   }
 
   labels
