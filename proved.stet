@@ -68,12 +68,17 @@ pub fn load_program(edit machine: Machine, program: Program) {
 
 type Answer = accepted | packing(PackingError) | too_large(TooLarge)
 
-// Listing refuses just what loading does, whatever the machine holds, and with the same error.
-pub fn list_and_load_agree(edit machine: Machine, bytes: [u8], at: Address) -> Bool {
+// Listing refuses just what loading does, with the same error, whatever the names and the machine.
+pub fn list_and_load_agree(
+  edit machine: Machine,
+  bytes: [u8],
+  at: Address,
+  names: Map<Text, Int>,
+) -> Bool {
   claim result
 
   var listing = Answer.accepted, loading = Answer.accepted
-  _ = ternary.list(bytes, at) catch error {
+  _ = ternary.list(bytes, at, names) catch error {
     listing = match error {
       PackingError(cause) => :packing(cause)
       TooLarge(cause) => :too_large(cause)

@@ -11,16 +11,7 @@ pub fn list(bytes: [u8], at: Address, names: Map<Text, Int>) -> Text fails Packi
   machine.load(bytes, at)
   end = at + bytes.size / groups_per_word
 
-  var labels = named_lines(at, end, names)
-  for address in at..end {
-    instruction = Instruction.decode(machine.read(address)) else continue
-    for target in targets(instruction) {
-      if at <= target < end and not labels.has(target) {
-        labels[target] = made_up_label(target, names)
-      }
-    }
-  }
-
+  labels = choose_labels(machine, at, end, names)
   var text = ""
   for address in at..end {
     if labels.get(address) is some(label) { text.add("{label}: ") }
@@ -33,7 +24,60 @@ pub fn list(bytes: [u8], at: Address, names: Map<Text, Int>) -> Text fails Packi
 // The label of each line that has one, by its address.
 type Labels = Map<Int, Text>
 
+fn choose_labels(machine: Machine, at: Address, end: Int, names: Map<Text, Int>) -> Labels {
+  proved require end <= 3281
+
+  // Only the program's lines are labelled, and never with another address's name.
+  claim every address, label in result {
+    at <= address < end and if names.get(label) is some(own) { own == address }
+  }
+
+  claim uses_first_names(result, at, end, names)
+
+  // Every target in the program has a label.
+  claim every address in at..end {
+    every target in at..end {
+      if goes_to(machine.read(address), target) { result.has(target) }
+    }
+  }
+
+  // A label is made up only for a target.
+  claim every target, label in result {
+    names.has(label) or any address in at..end { goes_to(machine.read(address), target) }
+  }
+
+  var labels = named_lines(at, end, names)
+  for address in at..end {
+    invariant every earlier in at..address {
+      every target in at..end {
+        if goes_to(machine.read(earlier), target) { labels.has(target) }
+      }
+    }
+
+    instruction = Instruction.decode(machine.read(address)) else continue
+    spec before = labels
+    places = targets(instruction)
+    prove every target in at..end { goes_to(machine.read(address), target) == places.has(target) }
+    for index, target in places {
+      invariant every done in places[..index] {
+        if at <= done < end { labels.has(done) }
+      }
+
+      invariant every labelled, _ in before { labels.has(labelled) }
+
+      if at <= target < end and not labels.has(target) {
+        labels[target] = made_up_label(target, names)
+      }
+    }
+  }
+
+  labels
+}
+
 fn named_lines(at: Address, end: Int, names: Map<Text, Int>) -> Labels {
+  claim every address, label in result { at <= address < end and names.get(label) == address }
+  claim uses_first_names(result, at, end, names)
+
   var labels = Labels()
   for name, address in names {
     // A name that can't be a label wouldn't assemble, or would be read as something else.
@@ -47,8 +91,15 @@ fn named_lines(at: Address, end: Int, names: Map<Text, Int>) -> Labels {
 
 // It gives way to every name, even one that isn't shown, so no name is seen at another's address.
 fn made_up_label(address: Constant, names: Map<Text, Int>) -> Text {
+  claim not names.has(result)
+
   var label = if address < 0 { "at_minus_{-address}" } else { "at_{address}" }
-  while names.has(label) { label.push('_') }
+  while names.has(label) {
+    decreases names.keys().count(name => name.size >= label.size)
+
+    label.push('_')
+  }
+
   label
 }
 
@@ -101,4 +152,23 @@ fn destination(x: Operand, labels: Labels) -> Text {
 
 fn target_text(address: Constant, labels: Labels) -> Text {
   if labels.get(address) is some(label) { label } else { "{address}" }
+}
+
+// The rest is for proofs.
+
+// Whether each line that has names is labelled with the first of them in ASCII order.
+spec fn uses_first_names(labels: Labels, at: Int, end: Int, names: Map<Text, Int>) -> Bool {
+  every name, address in names {
+    if at <= address < end and syntax.is_label(name) {
+      labels.get(address) is some(label) and names.get(label) == address and label <= name
+    }
+  }
+}
+
+spec fn goes_to(word: Word, address: Int) -> Bool {
+  match Instruction.decode(word) {
+    some(:branch(_, minus, zero, plus)) => address == minus or address == zero or address == plus
+    some(:jump(:constant(target))) | some(:call(_, :constant(target))) => address == target
+    else => false
+  }
 }
