@@ -76,7 +76,7 @@ Below, a and b are registers. x is `:constant(n)` within ±1,743,392,200, `:regi
 bench/main.stet measures the speed. On one core of a shared server, its loops ran 150 to 250 million instructions a second, and about 70 million for the one that multiplies.
 
 ## Programs as text
-This assembles a text, runs it, reads its result by name and lists it back. To try other programs without recompiling, read the text from a file.
+This assembles a text, runs it, reads its result by name and lists it back with its own labels. To try other programs without recompiling, read the text from a file.
 
 ```stet
 import club/ternary { Address, Machine }
@@ -104,7 +104,8 @@ fn main() {
     Console.print("the total is {machine.read(address).to_int()}")
   }
 
-  for line in ternary.list(program.bytes, at: program.start).lines() { Console.print(line) }
+  listing = ternary.list(program.bytes, at: program.start, names: program.labels)
+  for line in listing.lines() { Console.print(line) }
 }
 ```
 It prints:
@@ -112,12 +113,12 @@ It prints:
 halted on line 7
 the total is 5050
 set r1, 100 ; 0
-at_1: add r2, r2, r1 ; 1
+loop: add r2, r2, r1 ; 1
 add r1, r1, -1 ; 2
-branch r1, at_4, at_4, at_1 ; 3
+branch r1, at_4, at_4, loop ; 3
 at_4: store r2, r0, 6 ; 4
 halt ; 5
-halt ; 6
+total: halt ; 6
 ```
 
 A line has an optional label with a colon, an optional statement, and an optional comment from `;` on. It ends in LF, CRLF or the end of the text. Spaces and tabs may surround its parts.
@@ -147,6 +148,12 @@ There's no limit on a text's size. Texts of 10 MB took at most 0.3 s and 450 MB,
 
 `ternary.list(bytes, at: 0)` gives one line for each word, with its address as a comment, and that text assembles at the same start to the same bytes. It fails just as `load` would. Bytes don't say what's data, so any word that's an instruction is listed as one, like the last zero above, and the rest as `word`. Where a branch, or a jump or a call to a constant, goes to an address in the program, that line gets a label such as `at_4` or `at_minus_4`.
 
+To see your own names, also pass `names`, a Map from each name to its address, such as a program's `labels`. The listing still assembles to the same bytes, and the same bytes are refused.
+- A line whose address has a name is labelled with it, even if nothing goes there, and a branch, jump or call to it is written with that name. Every other number stays a number, like the `store`'s 6 above.
+- Of several names for an address, the first in ASCII order is used, so `Top` comes before `again`, and `done` before `done2`.
+- A name is ignored if its address is outside the program, or if it can't be a label, as `next`, `r1` and `my loop` can't.
+- A target in the program that has no name still gets a made-up label. If that's spelled like any of your names, underscores are added until it isn't, as in `at_4_`.
+
 ## What's proved
 Of words:
 - A word's masks never overlap, each number has just one word, and `Word(n)`, `to_int()` and `digit` agree with what its digits are worth.
@@ -173,11 +180,12 @@ Of the machine:
 - A new machine is all zero, and `set_register`, `write` and `jump_to` change just what they name.
 
 Of programs as text:
-- `assemble_text` and `list` end and never panic, whatever the text or the bytes.
+- `assemble_text` and `list` end and never panic, whatever the text, the bytes or the names.
 - An accepted program loads at its start, and changes only the addresses that came from a line.
 - It holds each line's words, in order, and nothing else. Every label is at its line's address, and each address is traced to its line. The words are worked out from those same labels, and from a `next` that's just after the line. Reading the lines, and which words a statement stands for, are only tested.
 - An error names at least one line, in order, and none twice.
-- `list` refuses just what `load` does, with the same error.
+- `list` refuses just what `load` does, with the same error, whatever the names.
+- The labels that `list` chooses are for the program's lines only, and a name is never chosen for another address than its own. A line with names that can be labels gets the first in ASCII order. Every target in the program gets a label, and only a target gets a made-up one. Which names can be labels, and writing the chosen labels into the text, are only tested.
 
 These proofs don't cover running out of memory. The ones about several calls are in proved.stet.
 
@@ -185,8 +193,8 @@ These proofs don't cover running out of memory. The ones about several calls are
 These are tested against versions that use ordinary integers or one digit at a time, or on cases worked by hand:
 - Which number each opcode and mode has, and where each field lies in the word. The proofs only say that encoding and decoding agree.
 - How a text is cut into numbered lines, what each statement and value stands for, and which lines are faulty.
-- What a listing says, and that it assembles to the same bytes.
-- That assembling is quick for a large text.
+- What a listing says, with names or without, and that it assembles to the same bytes.
+- That assembling is quick for a large text, and listing for many names.
 - The wording of errors.
 - The ranges of registers, addresses and constants.
 
