@@ -27,9 +27,11 @@ type Labels = Map<Int, Text>
 fn choose_labels(machine: Machine, at: Address, end: Int, names: Map<Text, Int>) -> Labels {
   proved require end <= 3281
 
-  // Only the program's lines are labelled, and never with another address's name.
+  // Only the program's lines are labelled, and never with another address's name or one that
+  // can't be a label.
   claim every address, label in result {
-    at <= address < end and if names.get(label) is some(own) { own == address }
+    at <= address < end
+      and if names.get(label) is some(own) { own == address and syntax.is_label(label) }
   }
 
   claim uses_first_names(result, at, end, names)
@@ -75,7 +77,10 @@ fn choose_labels(machine: Machine, at: Address, end: Int, names: Map<Text, Int>)
 }
 
 fn named_lines(at: Address, end: Int, names: Map<Text, Int>) -> Labels {
-  claim every address, label in result { at <= address < end and names.get(label) == address }
+  claim every address, label in result {
+    at <= address < end and names.get(label) == address and syntax.is_label(label)
+  }
+
   claim uses_first_names(result, at, end, names)
 
   var labels = Labels()
@@ -160,7 +165,10 @@ fn target_text(address: Constant, labels: Labels) -> Text {
 spec fn uses_first_names(labels: Labels, at: Int, end: Int, names: Map<Text, Int>) -> Bool {
   every name, address in names {
     if at <= address < end and syntax.is_label(name) {
-      labels.get(address) is some(label) and names.get(label) == address and label <= name
+      labels.get(address) is some(label)
+        and names.get(label) == address
+        and syntax.is_label(label)
+        and label <= name
     }
   }
 }
