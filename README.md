@@ -174,25 +174,32 @@ Of packing and loading:
 Of the machine:
 - A step runs the instruction that's in memory now, even if it has been rewritten. It has the effect and takes the cycles in the table, moves the counter, and changes nothing else. So the machine's negation, shifts, sums and products are as exact as a word's, and its branch follows the highest nonzero digit. src/effects.stet is the table as the proof reads it.
 - A step faults exactly when its word is no instruction or an address is outside memory. It names that word or address, and changes nothing.
-- `run(n)` gives the same stop or fault as stepping n times or up to a halt, and leaves the same machine.
+- `run(n)` is the same as n calls of `step()` that end early at a halt or a fault. It gives the same answer, and leaves the same machine.
 - A run ends, and no program can make it panic, short of counting 2^63 cycles.
 - A run allocates nothing in this package's native build. That isn't checked again in your program, or for JavaScript.
 - A new machine is all zero, and `set_register`, `write` and `jump_to` change just what they name.
 
-Of programs as text:
-- `assemble_text` and `list` end and never panic, whatever the text, the bytes or the names.
+Of assembling a text:
+- `assemble_text` ends and never panics, whatever the text.
 - An accepted program loads at its start, and changes only the addresses that came from a line.
-- It holds each line's words, in order, and nothing else. Every label is at its line's address, and each address is traced to its line. The words are worked out from those same labels, and from a `next` that's just after the line. Reading the lines, and which words a statement stands for, are only tested.
+- It holds each line's words, in order, and nothing else. `labels` has every label at its line's address, and `line_at` traces each address to its line.
 - An error names at least one line, in order, and none twice.
-- `list` refuses just what `load` does, with the same error, whatever the names.
-- The labels that `list` chooses are for the program's lines only, and a name is never chosen for another address than its own. A line with names that can be labels gets the first in ASCII order. Every target in the program gets a label, and only a target gets a made-up one. Which names can be labels, and writing the chosen labels into the text, are only tested.
+
+Reading the text is only tested: how it's cut into numbered lines, which lines are faulty, and which words a line stands for. So it isn't proved that a correct text is accepted, or that `jump loop` goes to `loop`.
+
+Of listing:
+- `list` ends and never panics, whatever the bytes or the names.
+- It refuses just what `load` does, with the same error, whatever the names.
+- When labels are chosen, a name goes only to its own address. Of an address's names that can be labels, the first in ASCII order wins. Every target in the program gets a label, only a target gets a made-up one, and nothing outside the program gets any.
+
+That last rule is proved only of the step that chooses the labels. The rest is only tested: giving that step your names and the whole program, telling which names can be labels, keeping made-up labels distinct, and writing the labels into the text.
 
 These proofs don't cover running out of memory. The ones about several calls are in proved.stet.
 
 ## What's only tested
 These are tested against versions that use ordinary integers or one digit at a time, or on cases worked by hand:
 - Which number each opcode and mode has, and where each field lies in the word. The proofs only say that encoding and decoding agree.
-- How a text is cut into numbered lines, what each statement and value stands for, and which lines are faulty.
+- Reading a text, as described above.
 - What a listing says, with names or without, and that it assembles to the same bytes.
 - That assembling is quick for a large text, and listing for many names.
 - The wording of errors.
