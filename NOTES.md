@@ -1,8 +1,7 @@
 # Notes
 
 ## Open questions
-- **Should listing refuse a name that can't be a label,** such as `next`, `r1` or `my loop`? Writing it would break rule 8, so I ignore it, like a name outside the program. Refusing it would tell the caller, but gives `list` a new error for today's callers to handle. The labels that assembling gives are never such names.
-- **What if one of my names is spelled like a made-up label,** such as `at_4` for address 1, while address 4 needs one? To keep rules 8 and 11, the made-up label gives way, and becomes `at_4_`. It does so even if my `at_4` isn't shown, because it's outside the program or another name comes first.
+None.
 
 ## Rules that must always hold
 1. Negating any word is exact, and never overflows.
