@@ -147,3 +147,54 @@ test "a line that refers past the end isn't blamed too, but other faults still a
   expect faulty_numbers("branch r0, end, 3281, 0\nhalt\nend: jump lost\nhalt", 3280) == [1, 2, 3]
   expect faulty_numbers("halt\nsett\nhalt", at: 3280) == [2]
 }
+
+test "a number with thousands commas is refused, and the reason says how to mend it" {
+  text = each(
+    "word 5,050",
+    "word -5,050",
+    "word 102,945,566,047,324",
+    "word 100,200",
+    "word 7, 1,000, 8",
+    "t: word t+1,000",
+  )
+
+  expect faulty_numbers(text) == [1]
+  expect faulty_lines(text)[0].reason.ends_with("leave the comma out or put a space after it")
+}
+
+test "any other comma in a `word` separates two values" {
+  for (text, first, second) in [
+    ("word 5, 050", 5, 50),
+    ("word 5 ,050", 5, 50),
+    ("word 1,20", 1, 20),
+    ("word 1,2000", 1, 2000),
+    ("word 1,-200", 1, -200),
+    ("word %+0,100", 3, 100),
+    ("t1: word t1,100", 0, 100),
+  ] {
+    expect assemble_text(text).bytes == pack([Word(first), Word(second)])
+  }
+}
+
+test "other statements and comments may have a comma before three digits" {
+  expect assemble_text("branch r1,100,200,300").bytes == assemble([:branch(1, 100, 200, 300)])
+  expect assemble_text("halt ; 5,050").bytes == assemble([:halt])
+}
+
+test "a line with a thousands comma defines its label, and takes a word for each operand" {
+  expect faulty_numbers("a: word 1,000\njump a\nset r14, 1\n") == [1, 3]
+  expect faulty_numbers("word 1,000\nhalt\nhalt", at: 3278) == [1, 3]
+}
+
+test "a thousands comma is reported in its turn among the operands' faults" {
+  for (text, part) in [
+    ("r1: word 1,000", "r1"),
+    ("word 1,000,", "word 1,000,"),
+    ("word lost, 1,000", "lost"),
+    ("word lost+1,000", "lost"),
+    ("word 7, 1,000 , lost", "1,000"),
+    ("word next - 1,000,000", "next - 1,000"),
+  ] {
+    expect faulty_lines(text, at: 3280)[0].reason.starts_with("`{part}` ")
+  }
+}
