@@ -4,16 +4,28 @@ import ternary { Address, Instruction, Machine, Word, assemble_text, list, pack 
 import /src/plain { Digits, largest, value_of }
 
 // With only three labels, many are repeated and many are missing.
-type Name = a | halt | r1x
+type Name = a1 | halt | r1x
 type Offset = Int where -3 <= it <= 3
-type Value = decimal(Int) | digits(Digits) | label(Name, Offset) | next(Offset)
+type Width = Int where 1 <= it <= 4
+type Value = decimal(Int) | padded(i16, Width) | digits(Digits) | label(Name, Offset) | next(Offset)
+type Comma = bare | blank_before | blank_after
 type Count = Int where 0 <= it <= 4
-type Statement = nothing | set(Value) | branch(Value) | word(Value, Count) | space(Count) | unknown
+
+type Statement =
+  | nothing
+  | set(Value)
+  | branch(Value)
+  | word(Value, Count)
+  | pair(Value, Comma, Value)
+  | space(Count)
+  | unknown
+
 data Line { label: Name?, statement: Statement, is_spaced: Bool, ends_in_crlf: Bool }
 
 fn Value.written(self, gap: Str) -> Text {
   (name, offset) = match self {
     :decimal(number) => return "{number}"
+    :padded(number, width) => return Int(number).zero_pad(width)
     :digits(digits) => return "%" + digits.reversed().map(d => ["-", "0", "+"][d + 1]).join("")
     :label(label, offset) => (label.name, offset)
     :next(offset) => ("next", offset)
@@ -21,6 +33,22 @@ fn Value.written(self, gap: Str) -> Text {
 
   if offset == 0 { return name }
   [name, if offset < 0 { "-" } else { "+" }, "{offset.abs()}"].join(gap)
+}
+
+fn Value.is_decimal_or_has_offset(self) -> Bool {
+  match self {
+    :decimal(_) | :padded(_, _) => true
+    :digits(_) => false
+    :label(_, offset) | :next(offset) => offset != 0
+  }
+}
+
+fn Value.is_three_digits(self) -> Bool {
+  match self {
+    :decimal(number) => 100 <= number <= 999
+    :padded(number, width) => number >= 0 and max("{number}".size, width) == 3
+    :digits(_) | :label(_, _) | :next(_) => false
+  }
 }
 
 fn Line.written(self) -> Text {
@@ -31,6 +59,15 @@ fn Line.written(self) -> Text {
     :set(value) => "set {gap}r-1{gap},{gap}{value.written(gap)}"
     :branch(value) => "branch r2,0,{gap}{value.written(gap)}{gap},1"
     :word(value, ones) => "word\t{value.written(gap)}" + "{gap},{gap}1".repeat(ones)
+    :pair(first, comma, second) => {
+      between = match comma {
+        :bare => ","
+        :blank_before => " ,"
+        :blank_after => ",\t"
+      }
+
+      "word {first.written(gap)}{between}{second.written(gap)}"
+    }
     :space(count) => "space {gap}{count}"
     :unknown => "nop"
   }
@@ -43,6 +80,7 @@ fn Line.size(self) -> Int {
   match @statement {
     :nothing => 0
     :word(_, ones) => 1 + ones
+    :pair(_, _, _) => 2
     :space(count) => count
     else => 1
   }
@@ -58,6 +96,7 @@ fn Model.definition(self, name: Name) -> Int? { @lines.find_where(line => line.l
 fn Model.value(self, value: Value, index: Int, limit: Int) -> Int? {
   (address, offset) = match value {
     :decimal(number) => (0, number)
+    :padded(number, _) => (0, Int(number))
     :digits(digits) => (0, value_of(digits))
     :label(name, offset) => (@address(try @definition(name)), Int(offset))
     :next(offset) => (@address(index + 1), Int(offset))
@@ -77,6 +116,10 @@ fn Model.words(self, index: Int) -> List<Word>? {
     :set(x) => [Instruction.set(-1, :constant(try @value(x, index, 1_743_392_200))).encode()]
     :branch(x) => [Instruction.branch(2, 0, try @value(x, index, 3280), 1).encode()]
     :word(x, ones) => [Word(try @value(x, index, largest))] + List.filled(ones, Word(1))
+    :pair(x, comma, y) => {
+      if comma == :bare and x.is_decimal_or_has_offset() and y.is_three_digits() { return none }
+      [Word(try @value(x, index, largest)), Word(try @value(y, index, largest))]
+    }
     :space(count) => List.filled(count, Word.zero())
     :unknown => none
   }
@@ -116,6 +159,62 @@ test "text gives the words, labels and faults that the model does" (lines: List<
   while model.faulty().first() is some(index) {
     model.lines.remove(index)
     expect_to_follow(model)
+  }
+}
+
+test "so does each kind of value, on each side of each kind of comma" {
+  values: List<Value> = [
+    :decimal(0),
+    :decimal(-5),
+    :decimal(99),
+    :decimal(-99),
+    :decimal(100),
+    :decimal(-100),
+    :decimal(999),
+    :decimal(1000),
+    :padded(0, 3),
+    :padded(50, 3),
+    :padded(50, 4),
+    :digits([0; 30]),
+    :digits([1; 30]),
+    :label(:r1x, 0),
+    :label(:r1x, 1),
+    :label(:r1x, -1),
+    :label(:a1, 0),
+    :next(0),
+    :next(-1),
+  ]
+
+  is_spaced = each(false, true)
+  comma = each(Comma.all)
+  for first in values {
+    for second in values {
+      lines = [
+        Line {
+          label: :r1x,
+          statement: :pair(first, comma, second),
+          is_spaced,
+          ends_in_crlf: false,
+        },
+        Line { label: :a1, statement: :nothing, is_spaced, ends_in_crlf: false },
+      ]
+
+      expect_to_follow(Model { lines, at: 0 })
+    }
+  }
+}
+
+test "a number is never split at its commas, and leaving them out mends it" (digits: Digits) {
+  number = value_of(digits) / 1000.pow(each(0..4))
+  for (before, after) in [("", ""), ("7, ", " ,8"), ("t,", ",t"), ("%0,t + ", " ; a comment")] {
+    if before.has('+') and number < 0 { continue }
+    meant = assemble_text("t: word {before}{number}{after}")
+    program = assemble_text("t: word {before}{number.with_commas()}{after}") catch error {
+      expect number.abs() >= 1000 and error.lines.size == 1
+      continue
+    }
+
+    expect program.bytes == meant.bytes
   }
 }
 
