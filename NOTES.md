@@ -16,6 +16,7 @@ None.
 10. No text can crash or hang the program that's assembling it.
 11. In a listing, a name appears only on the line of its own address, and as a target only for that address.
 12. With no names, a listing has only made-up labels, `at_4` or `at_minus_4`, on just the lines that are targets.
+13. A text with a `word` whose number has thousands commas is never accepted.
 
 ## Other rules
 - If a program has several faults, `load` reports too little room first, then the first bad byte, and then a word that's cut short. An empty program loads, and changes nothing.
@@ -25,7 +26,7 @@ None.
 - `Word.parse` accepts leading zeros, up to 30 digits in all, and no spaces.
 - A faulty line still takes room, which decides the addresses after it: one word for an instruction or an unknown name, one for each of a `word`'s operands, and none for a `space` whose count can't be read. A repeated label keeps its first address.
 - When a program passes the last address, a line that only refers past the end isn't blamed as well. In a program that fits, a branch to 3,281 is a fault.
-- A line with several faults is reported for the first of these: its label, its name, a missing or extra operand, its operands from left to right, and passing the last address.
+- A line with several faults is reported for the first of these: its label, its name, a missing or extra operand, its operands from left to right, and passing the last address. A thousands comma comes between the operands on its sides, and its reason quotes those two.
 - Spaces and tabs may come before a label's colon and around an offset's sign, but not inside a number or a register, or after the minus that negates one. An offset has one sign, so `table+-2` is a fault.
 - Decimal numbers, in registers too, may have leading zeros, and `-0` is 0. A `space` count has no sign.
 - A statement's name, such as `halt` or `word`, may also be a label.

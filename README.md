@@ -134,6 +134,8 @@ A line has an optional label with a colon, an optional statement, and an optiona
 
 A label is the address where its line's words would begin, and may be used before it's defined. `next` is the address just after its line's words. A value has to fit its place, as a constant, a branch address or a word. Nothing wraps.
 
+A number has no thousands commas. Since `word 5,050` could be one value or two, a comma in a `word` is a fault if a decimal number or offset comes right before it, and a value of exactly three digits, with no sign, right after it, with no space or tab on either side. That includes `word 100,200` and `word table+1,000`. Leave the comma out for one value, or put a space after it for two. Other statements have no such rule, so `branch r1,100,200,300` is fine.
+
 `ternary.assemble_text(text, at: 0)` returns a `Program`:
 
 | Read | For |

@@ -43,14 +43,15 @@ pub spec fn are_positions(labels: Map<Text, Int>) -> Bool {
   every _, position in labels { -max_address <= position <= past_the_end }
 }
 
-// How many words a line takes. A faulty one takes what it most likely will when it's mended.
+// How many words a line takes. A faulty one takes what it most likely will when it's mended, and
+// a `word` always takes one for each operand.
 pub fn size(line: Line) -> Size {
   claim never panics
   claim terminates
 
   match line.name() {
     "" => 0
-    "word" => line.operands().size
+    "word" => line.untrimmed_operands().size
     "space" => space_count(line) catch _ { 0 }
     else => 1
   }
@@ -65,18 +66,24 @@ pub fn words(line: Line, scope: Scope) -> List<Word> fails Mistake {
 
   match line.name() {
     "" => []
-    "word" => {
-      operands = line.operands()
-      if operands.is_empty() { fail mistake("word", "takes one or more values") }
-      check_none_is_empty(line, operands)
-      operands.map(text => scope.word(text))
-    }
+    "word" => scope.data_words(line)
     "space" => {
       _ = space_count(line)
       []
     }
     else => [scope.instruction(line).encode()]
   }
+}
+
+fn Scope.data_words(self, line: Line) -> List<Word> fails Mistake {
+  operands = line.untrimmed_operands()
+  if operands.is_empty() { fail mistake("word", "takes one or more values") }
+  check_none_is_empty(line, operands)
+
+  List.filled_by(operands.size, index => {
+    if index > 0 { syntax.check_comma(operands[index - 1], operands[index]) }
+    @word(syntax.trim(operands[index]))
+  })
 }
 
 fn space_count(line: Line) -> Size fails Mistake {
@@ -97,7 +104,7 @@ fn exact_operands(line: Line, count: Size) -> List<Str> fails Mistake {
 }
 
 fn check_none_is_empty(line: Line, operands: [Str]) fails Mistake {
-  if operands.any(text => text.is_empty()) {
+  if operands.any(text => syntax.trim(text).is_empty()) {
     fail mistake(line.statement, "has a comma with no operand on one side")
   }
 }

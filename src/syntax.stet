@@ -61,8 +61,35 @@ pub spec fn are_in_order(found: [Line]) -> Bool {
 pub fn Line.name(self) -> Str { @statement.cut_in(blanks).0 }
 
 pub fn Line.operands(self) -> List<Str> {
+  var operands = @untrimmed_operands()
+  for edit operand in operands { operand = trim(operand) }
+  operands
+}
+
+// Each keeps the blanks between it and its commas.
+pub fn Line.untrimmed_operands(self) -> List<Str> {
   rest = @statement.cut_in(blanks).1 else return []
-  rest.split(',').map(operand => operand.trim_chars(blanks))
+  rest.split(',').list()
+}
+
+pub fn trim(text: Str) -> Str { text.trim_chars(blanks) }
+
+// Refuses a comma that may be inside a number, as in `5,050`, which would otherwise be two values.
+// `before` and `after` are the untrimmed operands on its sides, and `before` is a sound value.
+pub fn check_comma(before: Str, after: Str) fails Mistake {
+  group = after.trim_end_chars(blanks)
+  if group.size != 3 or count(group) is none { return }
+
+  // A value that ends in a digit is a decimal number or has an offset, unless it's like `%+0` or
+  // `t1`.
+  value = before.trim_start_chars(blanks)
+  last = value.bytes.last() else return
+  if last.is_digit() and not value.starts_with("%") and not is_identifier(value) {
+    fail mistake(
+      "{value},{group}",
+      "could be one value or two, so leave the comma out or put a space after it",
+    )
+  }
 }
 
 pub fn is_label(text: Str) -> Bool { is_identifier(text) and not is_reserved(text) }
