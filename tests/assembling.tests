@@ -198,3 +198,38 @@ test "a thousands comma is reported in its turn among the operands' faults" {
     expect faulty_lines(text, at: 3280)[0].reason.starts_with("`{part}` ")
   }
 }
+
+const lone_cr_reason = "`\\u\{d}` has no LF after it, and lines must end in LF or CRLF"
+
+test "a CR with no LF after it is a fault, in a comment too" {
+  text = each(
+    "; adds\rset r1, 100\rhalt\r",
+    "set r1, 1 ; one\rset r1, 2\rhalt\r",
+    "set r1, 1\rhalt\r",
+    "halt ; done\r",
+    "halt ; done\r\r\n",
+    "\r",
+    "\u{feff};\r",
+  )
+
+  expect faulty_lines(text) == [FaultyLine { number: 1, reason: lone_cr_reason }]
+}
+
+test "a lone CR is reported ahead of its line's other faults" {
+  line = each("a: halt", "1a: halt", ": halt", "nop", "set r1", "word 1,000", "space 2")
+  expect faulty_lines("a:\n{line} ;\r", at: 3280)
+    == [FaultyLine { number: 2, reason: lone_cr_reason }]
+}
+
+test "a line with a lone CR defines its label, and takes the room that its statement does" {
+  expect faulty_numbers("jump a\r\na: halt ; x\ry\r\nhalt\r\n") == [2]
+  expect faulty_numbers("a: ;\r \na: halt") == [1, 2]
+  expect faulty_numbers("word 1, 2 ;\r \n;\rhalt\nhalt\nhalt", at: 3278) == [1, 2, 4]
+}
+
+test "a comment may hold anything else" {
+  comment = each("caf\u{e9}", "\u{0}\u{b}\u{c}\u{1b}\u{85}\u{2028}\u{2029}\u{feff}")
+  program = assemble_text("set r1, 1 ; {comment}\r\nhalt ; done\r\n")
+  expect program.bytes == assemble([:set(1, :constant(1)), :halt])
+  expect program.line_at(0) == 1 and program.line_at(1) == 2
+}
