@@ -9,6 +9,7 @@ import ./src/instruction
 import ./src/listing
 import ./src/machine
 import ./src/packing
+import ./src/syntax
 import ./src/word
 
 pub type Digit = word.Digit
@@ -66,6 +67,9 @@ pub fn assemble(program: [Instruction]) -> List<u8> { pack(program.map(each => e
 pub fn assemble_text(text: Str, at: Address = 0) -> Program fails AssemblyError {
   claim if succeeds { result.start == at }
   claim if fails error { error.is_in_order() }
+
+  // What an editor may show as another line is never taken for part of a comment.
+  claim if succeeds { syntax.has_lf_after_every_cr(text) }
   claim never panics
   claim terminates
 

@@ -57,6 +57,10 @@ pub spec fn are_in_order(found: [Line]) -> Bool {
   }
 }
 
+pub spec fn has_lf_after_every_cr(text: [u8]) -> Bool {
+  every i in 0..text.size { if text[i] == '\r' { i + 1 < text.size and text[i + 1] == '\n' } }
+}
+
 // The statement's name, which is empty if the line has only a label.
 pub fn Line.name(self) -> Str { @statement.cut_in(blanks).0 }
 

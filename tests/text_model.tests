@@ -20,7 +20,13 @@ type Statement =
   | space(Count)
   | unknown
 
-data Line { label: Name?, statement: Statement, is_spaced: Bool, ends_in_crlf: Bool }
+data Line {
+  label: Name?,
+  statement: Statement,
+  is_spaced: Bool,
+  ends_in_crlf: Bool,
+  has_lone_cr: Bool = false,
+}
 
 fn Value.written(self, gap: Str) -> Text {
   (name, offset) = match self {
@@ -73,7 +79,8 @@ fn Line.written(self) -> Text {
   }
 
   comment = if @is_spaced { "; a: word 1, é" } else { "" }
-  ["", label, statement, comment].join(gap) + if @ends_in_crlf { "\r\n" } else { "\n" }
+  hidden = if @has_lone_cr { ";\rhalt" } else { "" }
+  ["", label, statement, comment].join(gap) + hidden + if @ends_in_crlf { "\r\n" } else { "\n" }
 }
 
 fn Line.size(self) -> Int {
@@ -109,6 +116,7 @@ fn Model.value(self, value: Value, index: Int, limit: Int) -> Int? {
 // Returns none if the line is faulty.
 fn Model.words(self, index: Int) -> List<Word>? {
   line = @lines[index]
+  if line.has_lone_cr { return none }
   if line.label is some(name) and @definition(name) != index { return none }
   if @address(index) <= 3281 < @address(index + 1) { return none }
   match line.statement {
@@ -153,6 +161,10 @@ fn expect_to_follow(model: Model) {
 
 test "text gives the words, labels and faults that the model does" (lines: List<Line>) {
   var model = Model { lines, at: each(-3280, -2, 3270, 3280) }
+  expect_to_follow(model)
+
+  // A lone CR hides its line's other faults.
+  for edit line in model.lines { line.has_lone_cr = false }
   expect_to_follow(model)
 
   // Few generated programs are sound, so take out faulty lines until what's left is.
