@@ -121,7 +121,7 @@ halt ; 5
 total: halt ; 6
 ```
 
-A line has an optional label with a colon, an optional statement, and an optional comment from `;` on. It ends in LF, CRLF or the end of the text. Spaces and tabs may surround its parts.
+A line has an optional label with a colon, an optional statement, and an optional comment from `;` on. It ends in LF, CRLF or the end of the text. Spaces and tabs may surround its parts. A CR with no LF right after it doesn't end a line, and is a fault anywhere, in a comment too. It's reported ahead of its line's other faults. A comment may hold anything else.
 
 | Part | How it's written | Examples |
 |-|-|-|
@@ -185,9 +185,10 @@ Of assembling a text:
 - `assemble_text` ends and never panics, whatever the text.
 - An accepted program loads at its start, and changes only the addresses that came from a line.
 - It holds each line's words, in order, and nothing else. `labels` has every label at its line's address, and `line_at` traces each address to its line.
+- A text that has a CR with no LF right after it is never accepted.
 - An error names at least one line, in order, and none twice.
 
-Reading the text is only tested: how it's cut into numbered lines, which lines are faulty, and which words a line stands for. So it isn't proved that a correct text is accepted, or that `jump loop` goes to `loop`.
+The rest of reading the text is only tested: how it's cut into numbered lines, which lines are faulty, as by a thousands comma, and which words a line stands for. So it isn't proved that a correct text is accepted, or that `jump loop` goes to `loop`.
 
 Of listing:
 - `list` ends and never panics, whatever the bytes or the names.

@@ -84,6 +84,7 @@ fn from_lines(lines: [Line], at: Address) -> Program fails AssemblyError {
     }
   }
 
+  claim if succeeds { lines.all(line => not line.has_lone_cr) }
   claim if fails error { error.is_in_order() }
 
   layout = Layout(lines, at)
@@ -94,6 +95,10 @@ fn from_lines(lines: [Line], at: Address) -> Program fails AssemblyError {
     }
 
     invariant every each in faulty { index > 0 and 1 <= each.number <= lines[index - 1].number }
+    invariant if faulty.is_empty() {
+      every i in 0..index { not lines[i].has_lone_cr }
+    }
+
     invariant if faulty.is_empty() {
       layout.positions[index] <= 3281
         and words.size == layout.positions[index] - at
@@ -169,10 +174,15 @@ fn Layout.new(lines: [Line], at: Address) -> Layout {
   layout
 }
 
-// What `statement.words` gives for a line, if its label is sound and it has room too.
+// What `statement.words` gives for a line, if it has no lone CR, a sound label and room too.
 fn Layout.words(self, line: Line, index: Size) -> List<Word> fails Mistake {
   proved require index + 1 < @positions.size and statement.are_positions(@labels)
   proved require if line.label is some(label) { @label_lines.has(label) }
+
+  // An editor may show a new line there, which a comment would swallow.
+  if line.has_lone_cr {
+    fail mistake("\r", "has no LF after it, and lines must end in LF or CRLF")
+  }
 
   if line.label is some(label) {
     syntax.check_label(label)

@@ -3,8 +3,9 @@
 import ./instruction { Register }
 import ./word { Word }
 
-// A line that has a label or a statement. Its parts are cut out and trimmed, but not yet checked.
-pub data Line { number: Int, label: Str?, statement: Str }
+// A line that has a label, a statement or a CR with no LF after it. Its parts are cut out and
+// trimmed, but not yet checked.
+pub data Line { number: Int, label: Str?, statement: Str, has_lone_cr: Bool = false }
 
 // Why a line is faulty.
 pub data Mistake { reason: Text }
@@ -27,24 +28,29 @@ pub fn mistake(part: Str, complaint: Str) -> Mistake {
 const blanks = ascii_set(" \t")
 const signs = ascii_set("+-")
 
-// Leaves out comments, and the lines that have nothing else.
+// Leaves out comments, and the lines that have nothing else and no lone CR.
 pub fn lines(text: Str) -> List<Line> {
   claim are_in_order(result)
+  claim if result.all(line => not line.has_lone_cr) { has_lf_after_every_cr(text) }
 
+  proof lines_keep_lone_crs(text)
   var found = List<Line>()
-  for index, whole in text.lines() {
+  wholes = text.lines()
+  for index, whole in wholes {
     invariant are_in_order(found) and every line in found { line.number <= index }
+    invariant if found.all(line => not line.has_lone_cr) {
+      every i in 0..index { not wholes[i].has('\r') }
+    }
 
-    code = whole.cut(';').0.trim_chars(blanks)
-    if code.is_empty() { continue }
+    has_lone_cr = whole.has('\r')
+    code = trim(whole.cut(';').0)
+    if code.is_empty() and not has_lone_cr { continue }
 
     number = index + 1
     (before, after) = code.cut(':')
     found.push(match after {
-      some(rest) => {
-        Line { number, label: before.trim_chars(blanks), statement: rest.trim_chars(blanks) }
-      }
-      none => Line { number, label: none, statement: code }
+      some(rest) => Line { number, label: trim(before), statement: trim(rest), has_lone_cr }
+      none => Line { number, label: none, statement: code, has_lone_cr }
     })
   }
 
@@ -58,7 +64,18 @@ pub spec fn are_in_order(found: [Line]) -> Bool {
 }
 
 pub spec fn has_lf_after_every_cr(text: [u8]) -> Bool {
-  every i in 0..text.size { if text[i] == '\r' { i + 1 < text.size and text[i + 1] == '\n' } }
+  every i in 0..text.size {
+    if text[i] == '\r' { i + 1 < text.size and text[i + 1] == '\n' }
+  }
+}
+
+// Cutting a text into lines drops a CR only if an LF comes right after it.
+proof fn lines_keep_lone_crs(text: [u8]) {
+  decreases text.size
+  claim if every line in text.line_list() { not line.has('\r') } { has_lf_after_every_cr(text) }
+
+  end = text.find_or_end('\n')
+  if end < text.size { lines_keep_lone_crs(text[end + 1..]) }
 }
 
 // The statement's name, which is empty if the line has only a label.

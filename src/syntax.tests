@@ -17,8 +17,10 @@ test "lines are numbered from 1, counting those that are left out" {
 
 test "a CR ends a line only with an LF, and only spaces and tabs are trimmed" {
   statement = each("halt\r", "halt\rhalt", "\u{c}halt", "halt\u{a0}")
-  expect lines(statement) == [Line { number: 1, label: none, statement }]
-  expect lines("halt\r\r\n") == [Line { number: 1, label: none, statement: "halt\r" }]
+  has_lone_cr = statement.has('\r')
+  expect lines(statement) == [Line { number: 1, label: none, statement, has_lone_cr }]
+  expect lines("halt\r\r\n")
+    == [Line { number: 1, label: none, statement: "halt\r", has_lone_cr: true }]
 }
 
 test "a byte order mark is skipped" { expect lines("\u{feff}halt") == lines("halt") }
