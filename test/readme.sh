@@ -1,12 +1,20 @@
 #!/bin/sh
-# Runs README.md's example of a program as text, and compares its output with what's shown there.
+# Runs README.md's example of a program as text, with its own text and with a reader's.
 set -eu
 
 # Prints the code block in a language from that section.
 block() { sed -n '/^## Programs as text/,/^## /p' README.md | sed -n "/^\`\`\`$1/,/^\`\`\`/p" | sed '1d;$d'; }
 
+example() { block stet | sed 's|club/ternary|ternary|'; }
+without_text() { example | sed '/^const text = """/,/"""/d'; }
+
 mkdir -p tmp/readme
 trap 'rm -r tmp/readme' EXIT
-block stet | sed 's|club/ternary|ternary|' > tmp/readme/main.stet
+example > tmp/readme/main.stet
 stet run tmp/readme/main.stet > tmp/readme/output
 block text | diff - tmp/readme/output
+
+# This program has no label `total`.
+{ without_text; printf '%s\n' 'const text = "set r1, 1\nhalt\n"'; } > tmp/readme/main.stet
+stet run tmp/readme/main.stet > tmp/readme/output
+printf 'halted on line 2\nset r1, 1 ; 0\nhalt ; 1\n' | diff - tmp/readme/output
