@@ -18,3 +18,9 @@ block text | diff - tmp/readme/output
 { without_text; printf '%s\n' 'const text = "set r1, 1\nhalt\n"'; } > tmp/readme/main.stet
 stet run tmp/readme/main.stet > tmp/readme/output
 printf 'halted on line 2\nset r1, 1 ; 0\nhalt ; 1\n' | diff - tmp/readme/output
+
+# No text can make it panic.
+without_text |
+  awk '/^fn main/ { $0 = "pub fn try_text(text: Str) {\n  claim never panics\n" } { print }' \
+    > tmp/readme/any_text.stet
+stet prove tmp/readme/any_text.stet try_text
