@@ -76,7 +76,7 @@ Below, a and b are registers. x is `:constant(n)` within ±1,743,392,200, `:regi
 bench/main.stet measures the speed. On one core of a shared server, its loops ran 150 to 250 million instructions a second, and about 70 million for the one that multiplies.
 
 ## Programs as text
-This assembles a text, runs it, reads its result by name and lists it back with its own labels. To try other programs without recompiling, read the text from a file.
+This assembles a text, runs it, reads its `total` if it has that label, and lists it back with its own labels. To try other programs without recompiling, read the text from a file.
 
 ```stet
 import club/ternary { Address, Machine }
@@ -100,7 +100,7 @@ fn main() {
   stop = machine.run(1000)
 
   if program.line_at(machine.counter) is some(line) { Console.print("{stop} on line {line}") }
-  if Address.of(program.labels["total"]) is some(address) {
+  if program.labels.get("total") is some(total) and Address.of(total) is some(address) {
     Console.print("the total is {machine.read(address).to_int()}")
   }
 
@@ -182,7 +182,7 @@ Of the machine:
 - A new machine is all zero, and `set_register`, `write` and `jump_to` change just what they name.
 
 Of assembling a text:
-- `assemble_text` ends and never panics, whatever the text.
+- `assemble_text` ends and never panics, whatever the text. No text makes the example under "Programs as text" panic either, which test/readme.sh proves.
 - An accepted program loads at its start, and changes only the addresses that came from a line.
 - It holds each line's words, in order, and nothing else. `labels` has every label at its line's address, and `line_at` traces each address to its line.
 - A text that has a CR with no LF right after it is never accepted.
