@@ -233,3 +233,15 @@ test "a comment may hold anything else" {
   expect program.bytes == assemble([:set(1, :constant(1)), :halt])
   expect program.line_at(0) == 1 and program.line_at(1) == 2
 }
+
+test "a reason writes an invisible or look-alike character as its code" {
+  for (text, number, part) in [
+    ("\u{feff}set r1, 1\n\u{feff}set r2, 2\n", 2, `\u{feff}set`),
+    ("set r1,\u{a0}1", 1, `\u{a0}1`),
+    ("set r1, \u{2212}5", 1, `\u{2212}5`),
+    ("lo\u{200b}op: halt", 1, `lo\u{200b}op`),
+  ] {
+    expect faulty_numbers(text) == [number]
+    expect faulty_lines(text)[0].reason.starts_with("`{part}` ")
+  }
+}
