@@ -67,6 +67,9 @@ pub fn assemble(program: [Instruction]) -> List<u8> { pack(program.map(each => e
 pub fn assemble_text(text: Str, at: Address = 0) -> Program fails AssemblyError {
   claim if succeeds { result.start == at }
   claim if fails error { error.is_in_order() }
+  claim if fails error {
+    every line in error.lines { syntax.is_legible(line.reason) }
+  }
 
   // What an editor may show as another line is never taken for part of a comment.
   claim if succeeds { syntax.has_lf_after_every_cr(text) }

@@ -25,6 +25,11 @@ pub fn mistake(part: Str, complaint: Str) -> Mistake {
   Mistake { reason }
 }
 
+// Whether it has only spaces, tabs and visible ASCII, so that what's read is what's there.
+pub spec fn is_legible(text: [u8]) -> Bool {
+  every byte in text { byte == ' ' or byte == '\t' or 0x21 <= byte <= 0x7e }
+}
+
 const blanks = ascii_set(" \t")
 const signs = ascii_set("+-")
 

@@ -104,3 +104,11 @@ test "nothing else is a value" {
 test "a reason quotes its part, and shows what would garble a terminal as a code" {
   expect mistake("é\t\u{1b}[2J\r", "is odd").reason == "`é\t\\u\{1b}[2J\\u\{d}` is odd"
 }
+
+test "every character is quoted as itself if it's a space, a tab or visible ASCII, or as its code" {
+  for code in 0..=0x10ffff {
+    symbol = Char.of(u32(code)) else continue
+    shown = if code == 9 or 32 <= code <= 126 { "{symbol}" } else { `\u{` + code.hex(1) + "}" }
+    expect mistake("{symbol}", "is odd").reason == "`{shown}` is odd"
+  }
+}
