@@ -17,6 +17,7 @@ None.
 11. In a listing, a name appears only on the line of its own address, and as a target only for that address.
 12. With no names, a listing has only made-up labels, `at_4` or `at_minus_4`, on just the lines that are targets.
 13. A text with a lone CR, or with a `word` whose number has thousands commas, is never accepted.
+14. Whatever the text, a reason has only spaces, tabs and visible ASCII.
 
 ## Other rules
 - If a program has several faults, `load` reports too little room first, then the first bad byte, and then a word that's cut short. An empty program loads, and changes nothing.
@@ -31,4 +32,4 @@ None.
 - Decimal numbers, in registers too, may have leading zeros, and `-0` is 0. A `space` count has no sign.
 - A statement's name, such as `halt` or `word`, may also be a label.
 - A byte order mark at the start of the text is skipped.
-- A reason quotes the offending part in full, but writes a character that could garble a terminal as its code, such as `\u{1b}`.
+- A reason quotes the offending part in full. A character's code there is in lower-case hex with no leading zeros, such as `\u{a0}`.

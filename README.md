@@ -144,7 +144,7 @@ A number has no thousands commas. Since `word 5,050` could be one value or two, 
 | `labels` | A Map from each label to its address. A label after the last word of memory is 3,281, which is no address, so check with `Address.of` before you `read` it |
 | `line_at(address)` | The line that an address came from, or none. After a fault, `line_at(machine.counter)` is where it happened |
 
-If any line is faulty, it gives no program and fails with an `AssemblyError`. Its `lines` has each faulty line once, in order, with its `number` (from 1) and a `reason`. It prints a line for each, such as ``line 2: `r14` isn't one of the registers, r-13 to r13``. A label on a faulty line still counts as defined, and a repeated label is the later line's fault. A program that passes the last address is reported only on the first line that doesn't fit.
+If any line is faulty, it gives no program and fails with an `AssemblyError`. Its `lines` has each faulty line once, in order, with its `number` (from 1) and a `reason`. It prints a line for each, such as ``line 2: `r14` isn't one of the registers, r-13 to r13``. A reason writes every character as its code, such as `\u{feff}`, except for spaces, tabs and visible ASCII. A label on a faulty line still counts as defined, and a repeated label is the later line's fault. A program that passes the last address is reported only on the first line that doesn't fit.
 
 There's no limit on a text's size. Texts of 10 MB took at most 0.3 s and 450 MB, the worst being those with millions of faulty lines.
 
@@ -186,7 +186,7 @@ Of assembling a text:
 - An accepted program loads at its start, and changes only the addresses that came from a line.
 - It holds each line's words, in order, and nothing else. `labels` has every label at its line's address, and `line_at` traces each address to its line.
 - A text that has a CR with no LF right after it is never accepted.
-- An error names at least one line, in order, and none twice.
+- An error names at least one line, in order, and none twice. Its reasons have only spaces, tabs and visible ASCII.
 
 The rest of reading the text is only tested: how it's cut into numbered lines, which lines are faulty, as by a thousands comma, and which words a line stands for. So it isn't proved that a correct text is accepted, or that `jump loop` goes to `loop`.
 

@@ -86,6 +86,9 @@ fn from_lines(lines: [Line], at: Address) -> Program fails AssemblyError {
 
   claim if succeeds { lines.all(line => not line.has_lone_cr) }
   claim if fails error { error.is_in_order() }
+  claim if fails error {
+    every line in error.lines { syntax.is_legible(line.reason) }
+  }
 
   layout = Layout(lines, at)
   var words = List<Word>(), line_numbers = List<Int>(), faulty = List<FaultyLine>()
@@ -94,6 +97,7 @@ fn from_lines(lines: [Line], at: Address) -> Program fails AssemblyError {
       every i in 0..j { faulty[i].number < faulty[j].number }
     }
 
+    invariant every each in faulty { syntax.is_legible(each.reason) }
     invariant every each in faulty { index > 0 and 1 <= each.number <= lines[index - 1].number }
     invariant if faulty.is_empty() {
       every i in 0..index { not lines[i].has_lone_cr }

@@ -153,6 +153,8 @@ fn Scope.word(self, text: Str) -> Word fails Mistake {
 }
 
 fn too_large(text: Str, place: Str, limit: Size) -> Mistake {
+  proved require syntax.is_legible(place)
+
   mistake(text, "doesn't fit in {place}, which is from -{limit} to {limit}")
 }
 

@@ -8,16 +8,21 @@ import ./word { Word }
 pub data Line { number: Int, label: Str?, statement: Str, has_lone_cr: Bool = false }
 
 // Why a line is faulty.
-pub data Mistake { reason: Text }
+pub type Mistake { pub readonly reason: Text }
+  claim is_legible(@reason)
 
 // Each reason begins with the offending part.
 pub fn mistake(part: Str, complaint: Str) -> Mistake {
+  proved require is_legible(complaint)
+
   var reason = "`"
   for symbol in part.chars {
-    if symbol.is_unsafe_to_print() and symbol != '\t' {
-      reason.add("\\u\{{Int(symbol).hex(1)}}")
-    } else {
+    invariant is_legible(reason)
+
+    if symbol is ' '..='~' | '\t' {
       reason.push_char(symbol)
+    } else {
+      reason.add("\\u\{{Int(symbol).hex(1)}}")
     }
   }
 

@@ -101,8 +101,8 @@ test "nothing else is a value" {
   expect expression(text) fails Mistake { .. }
 }
 
-test "a reason quotes its part, and shows what would garble a terminal as a code" {
-  expect mistake("é\t\u{1b}[2J\r", "is odd").reason == "`é\t\\u\{1b}[2J\\u\{d}` is odd"
+test "a reason quotes its part, and shows what could mislead or garble a terminal as a code" {
+  expect mistake("é\t\u{1b}[2J\r", "is odd").reason == "`\\u\{e9}\t\\u\{1b}[2J\\u\{d}` is odd"
 }
 
 test "every character is quoted as itself if it's a space, a tab or visible ASCII, or as its code" {
