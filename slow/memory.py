@@ -1,0 +1,35 @@
+#!/usr/bin/env python3
+# Checks README.md's figures for memory against the built assembler. Run it by hand from the
+# project's top, on Linux. It isn't in the gate, since the figures depend on the machine.
+import re, subprocess, sys, tempfile
+
+SIZE = 10_000_000
+PROGRAM = "tmp/memory"
+
+
+def figure(pattern):
+    return int(re.search(pattern, open("README.md").read())[1].replace(",", ""))
+
+
+def peak_megabytes(text, *args):
+    with tempfile.TemporaryFile() as file:
+        file.write(text.encode())
+        file.seek(0)
+        run = subprocess.run(["time", "-f", "%M", PROGRAM, *args], stdin=file, check=True,
+                             stdout=subprocess.DEVNULL, stderr=subprocess.PIPE)
+    return int(run.stderr) * 1024 / 1e6
+
+
+def check(title, texts, limit, *args):
+    peak, start = max((peak_megabytes(text, *args), text[:8]) for text in texts)
+    print(f"{title}: {peak:.0f} MB for {start!r}..., and README.md says {limit} MB")
+    return peak <= limit
+
+
+def texts():
+    yield "x\n" * (SIZE // 2)
+
+
+subprocess.run(["stet", "build", "bench/memory.stet", "-o", PROGRAM], check=True)
+is_true = check("assembling", texts(), figure(r"10 MB took at most .*? and ([\d,]+) MB"))
+sys.exit(0 if is_true else 1)
