@@ -26,8 +26,16 @@ def check(title, texts, limit, *args):
     return peak <= limit
 
 
+# Memory goes on each line and its reason, so the shortest lines cost the most. This tries each line
+# of up to two kinds of character, and then texts that are large in other ways.
 def texts():
-    yield "x\n" * (SIZE // 2)
+    kinds = ["", "x", "r", "1", ":", ",", ";", " ", "\r", "\x1b", "\xe9"]
+    for line in {first + second + "\n" for first in kinds for second in kinds}:
+        yield line * (SIZE // len(line.encode()))
+    yield "".join(f"l{i}:\n" for i in range(SIZE // 8))[:SIZE]
+    yield "word 1" + ",1" * (SIZE // 2)
+    yield "add " + "," * SIZE
+    yield "\x1b" * SIZE
 
 
 subprocess.run(["stet", "build", "bench/memory.stet", "-o", PROGRAM], check=True)

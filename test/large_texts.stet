@@ -41,4 +41,9 @@ fn main() {
   check("spaces", "space 6561\n".repeat(size / 11), faulty: 1)
   check("empty spaces", "space 6561\n" + "space 0\n".repeat(size / 8), words: 6561)
   check("unknown names", "nop\n".repeat(size / 4), faulty: size / 4)
+  check("shortest faulty lines", "x\n".repeat(size / 2), faulty: size / 2)
+  check("lone CRs", ";\r\r\n".repeat(size / 4), faulty: size / 4)
+  check("lines that end in CR", "halt\r".repeat(size / 5), faulty: 1)
+  check("values of three digits", "word 1" + ", 100".repeat(size / 5) + ",100", faulty: 1)
+  check("invisible characters", "\u{200b}".repeat(size / 3), faulty: 1)
 }

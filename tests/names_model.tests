@@ -91,3 +91,15 @@ test "whatever the names, a listing assembles to the same bytes, and moves no na
     if names.get(label) is some(own) { expect address == own }
   }
 }
+
+test "a line of a listing has at most 80 bytes and four times the longest name" (
+  others: List<Instruction>,
+) {
+  widest = [Instruction.branch(-13, -3280, -3280, -3280).encode()]
+  bytes = pack(widest + others.map(each => each.encode()))
+  name = each("", "a".repeat(10_000), "at_minus_3280")
+  names = Map<Text, Int>.of_pairs([(name, each(-3280, 5000))])
+  for line in list(bytes, -3280, names).split_inclusive('\n') {
+    expect line.size <= 80 + 4 * name.size
+  }
+}
