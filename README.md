@@ -146,8 +146,6 @@ A number has no thousands commas. Since `word 5,050` could be one value or two, 
 
 If any line is faulty, it gives no program and fails with an `AssemblyError`. Its `lines` has each faulty line once, in order, with its `number` (from 1) and a `reason`. It prints a line for each, such as ``line 2: `r14` isn't one of the registers, r-13 to r13``. A reason writes every character as its code, such as `\u{feff}`, except for spaces, tabs and visible ASCII. A label on a faulty line still counts as defined, and a repeated label is the later line's fault. A program that passes the last address is reported only on the first line that doesn't fit.
 
-There's no limit on a text's size. Texts of 10 MB took at most 0.3 s and 450 MB, the worst being those with millions of faulty lines.
-
 `ternary.list(bytes, at: 0)` gives one line for each word, with its address as a comment, and that text assembles at the same start to the same bytes. It fails just as `load` would. Bytes don't say what's data, so any word that's an instruction is listed as one, like the last zero above, and the rest as `word`. Where a branch, or a jump or a call to a constant, goes to an address in the program, that line gets a label such as `at_4` or `at_minus_4`.
 
 To see your own names, also pass `names`, a Map from each name to its address, such as a program's `labels`. The listing still assembles to the same bytes, and the same bytes are refused.
@@ -155,6 +153,13 @@ To see your own names, also pass `names`, a Map from each name to its address, s
 - Of several names for an address, the first in ASCII order is used, so `Top` comes before `again`, and `done` before `done2`.
 - A name is ignored if its address is outside the program, or if it can't be a label, as `next`, `r1` and `my loop` can't.
 - A target in the program that has no name still gets a made-up label. If that's spelled like any of your names, underscores are added until it isn't, as in `at_4_`.
+
+### Memory
+The package puts no limit on a text's size or a name's length. **If you take text from strangers, limit both:** the text's size before you assemble it, and the length of its labels before you list with them.
+- In a native build, texts of 10 MB took at most 1 s and 800 MB to assemble. The worst were five million faulty lines of one character, such as `x`. Printing that whole error took up to 1,450 MB in all, so show only its first few `lines`.
+- A listing grows with its names' length, since each use writes a name in full. A text of 194 KB, with one label of 10,000 letters that every branch goes to, lists with its own labels as 197 MB. A listing has at most 6,561 lines, each of at most 80 bytes plus four times the longest name. So names of up to 100 letters keep it under 3.2 MB.
+
+slow/memory.py measures the peaks again, and compares them with these.
 
 ## What's proved
 Of words:
@@ -203,7 +208,7 @@ These proofs don't cover running out of memory. The ones about several calls are
 These are tested against versions that use ordinary integers or one digit at a time, or on cases worked by hand:
 - Which number each opcode and mode has, and where each field lies in the word. The proofs only say that encoding and decoding agree.
 - Reading a text, as described above.
-- What a listing says, with names or without, and that it assembles to the same bytes.
+- What a listing says and how large it is, with names or without, and that it assembles to the same bytes.
 - That assembling is quick for a large text, and listing for many names.
 - The wording of errors.
 - The ranges of registers, addresses and constants.

@@ -39,5 +39,8 @@ def texts():
 
 
 subprocess.run(["stet", "build", "bench/memory.stet", "-o", PROGRAM], check=True)
-is_true = check("assembling", texts(), figure(r"10 MB took at most .*? and ([\d,]+) MB"))
-sys.exit(0 if is_true else 1)
+results = [
+    check("assembling", texts(), figure(r"10 MB took at most .*? and ([\d,]+) MB")),
+    check("printing too", texts(), figure(r"took up to ([\d,]+) MB in all"), "show"),
+]
+sys.exit(0 if all(results) else 1)
