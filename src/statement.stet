@@ -78,7 +78,7 @@ pub fn words(line: Line, scope: Scope) -> List<Word> fails Mistake {
 fn Scope.data_words(self, line: Line) -> List<Word> fails Mistake {
   operands = line.untrimmed_operands()
   if operands.is_empty() { fail mistake("word", "takes one or more values") }
-  check_none_is_empty(line, operands)
+  if operands.any(text => syntax.trim(text).is_empty()) { fail stray_comma(line) }
 
   List.filled_by(operands.size, index => {
     if index > 0 { syntax.check_comma(operands[index - 1], operands[index]) }
@@ -95,7 +95,7 @@ fn exact_operands(line: Line, count: Size) -> List<Str> fails Mistake {
   claim if succeeds { result.size == count }
 
   operands = line.operands()
-  check_none_is_empty(line, operands)
+  if operands.any(text => text.is_empty()) { fail stray_comma(line) }
   if operands.size != count {
     fail mistake(line.name(), "takes {count.with_noun("operand")}, but has {operands.size}")
   }
@@ -103,10 +103,8 @@ fn exact_operands(line: Line, count: Size) -> List<Str> fails Mistake {
   operands
 }
 
-fn check_none_is_empty(line: Line, operands: [Str]) fails Mistake {
-  if operands.any(text => syntax.trim(text).is_empty()) {
-    fail mistake(line.statement, "has a comma with no operand on one side")
-  }
+fn stray_comma(line: Line) -> Mistake {
+  mistake(line.statement, "has a comma with no operand on one side")
 }
 
 fn Scope.instruction(self, line: Line) -> Instruction fails Mistake {

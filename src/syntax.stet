@@ -92,9 +92,8 @@ proof fn lines_keep_lone_crs(text: [u8]) {
 pub fn Line.name(self) -> Str { @statement.cut_in(blanks).0 }
 
 pub fn Line.operands(self) -> List<Str> {
-  var operands = @untrimmed_operands()
-  for edit operand in operands { operand = trim(operand) }
-  operands
+  rest = @statement.cut_in(blanks).1 else return []
+  rest.split(',').map(operand => trim(operand))
 }
 
 // Each keeps the blanks between it and its commas.
@@ -103,7 +102,7 @@ pub fn Line.untrimmed_operands(self) -> List<Str> {
   rest.split(',').list()
 }
 
-pub fn trim(text: Str) -> Str { text.trim_chars(blanks) }
+pub inline fn trim(text: Str) -> Str { text.trim_chars(blanks) }
 
 // Refuses a comma that may be inside a number, as in `5,050`, which would otherwise be two values.
 // `before` and `after` are the untrimmed operands on its sides, and `before` is a sound value.
@@ -111,8 +110,7 @@ pub fn check_comma(before: Str, after: Str) fails Mistake {
   group = after.trim_end_chars(blanks)
   if group.size != 3 or count(group) is none { return }
 
-  // A value that ends in a digit is a decimal number or has an offset, unless it's like `%+0` or
-  // `t1`.
+  // A value that ends in a digit is decimal or has an offset, unless it's like `%+0` or `t1`.
   value = before.trim_start_chars(blanks)
   last = value.bytes.last() else return
   if last.is_digit() and not value.starts_with("%") and not is_identifier(value) {
