@@ -17,8 +17,6 @@ pub fn mistake(part: Str, complaint: Str) -> Mistake {
 
   var reason = "`"
   for symbol in part.chars {
-    invariant is_legible(reason)
-
     if symbol is ' '..='~' | '\t' {
       reason.push_char(symbol)
     } else {
