@@ -1,7 +1,7 @@
 # Notes
 
 ## Open questions
-None.
+- **Should a reason about the number of operands quote them?** With a zero-width space pasted after `halt `, the reason is "`halt` takes 0 operands, but has 1". It quotes only the name, so the invisible operand isn't shown, and the reason can still look false. I kept its wording, since only how a quoted character is written was to change.
 
 ## Rules that must always hold
 1. Negating any word is exact, and never overflows.
