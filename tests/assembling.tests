@@ -1,4 +1,5 @@
 import ternary { Address, FaultyLine, Machine, Word, assemble, assemble_text, pack }
+import ./samples { sum_instructions, sum_text }
 
 fn faulty_lines(text: Str, at: Address = 0) -> List<FaultyLine> {
   _ = assemble_text(text, at) catch error { return error.lines }
@@ -9,25 +10,10 @@ fn faulty_numbers(text: Str, at: Address = 0) -> List<Int> {
   faulty_lines(text, at).map(line => line.number)
 }
 
-const sum_text = """
-  ; adds 1 to 100
-        set r1, 100
-  loop: add r2, r2, r1   ; the total
-        add r1, r1, -1
-        branch r1, next, next, loop
-        halt
-  """
-
 test "the text that adds 1 to 100 gives the documented program, with either line end" {
   program = assemble_text((sum_text + each("", "\n")).replace("\n", each("\n", "\r\n")))
   expect program.bytes.size == 30
-  expect program.bytes == assemble([
-    :set(1, :constant(100)),
-    :add(2, 2, :register(1)),
-    :add(1, 1, :constant(-1)),
-    :branch(1, 4, 4, 1),
-    :halt,
-  ])
+  expect program.bytes == assemble(sum_instructions)
   expect program.labels == Map.of_pairs([("loop", 1)])
   expect program.line_at(3) == 5
 

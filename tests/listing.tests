@@ -1,14 +1,8 @@
 import ternary { PackingError, TooLarge, Word, assemble, list, pack }
+import ./samples { sum_instructions }
 
 test "the program that adds 1 to 100 lists with labels where its branch goes" {
-  bytes = assemble([
-    :set(1, :constant(100)),
-    :add(2, 2, :register(1)),
-    :add(1, 1, :constant(-1)),
-    :branch(1, 4, 4, 1),
-    :halt,
-  ])
-
+  bytes = assemble(sum_instructions)
   expect list(bytes) == """
     set r1, 100 ; 0
     at_1: add r2, r2, r1 ; 1

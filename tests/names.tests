@@ -1,13 +1,5 @@
 import ternary { PackingError, TooLarge, assemble_text, list }
-
-const sum_text = """
-  ; adds 1 to 100
-        set r1, 100
-  loop: add r2, r2, r1
-        add r1, r1, -1
-        branch r1, next, next, loop
-        halt
-  """
+import ./samples { sum_text }
 
 // Lists what a text assembles to at 0, and checks that the listing assembles to the same.
 fn listed(text: Str, names: List<(Text, Int)>) -> Text {
