@@ -220,6 +220,20 @@ test "a comment may hold anything else" {
   expect program.line_at(0) == 1 and program.line_at(1) == 2
 }
 
+test "a reason about the number of operands quotes only the name" {
+  (text, reason) = each(
+    ("halt \u{200b}", "`halt` takes 0 operands, but has 1"),
+    ("set r1, 1,000", "`set` takes 2 operands, but has 3"),
+  )
+
+  expect faulty_lines(text) == [FaultyLine { number: 1, reason }]
+}
+
+test "only one byte order mark is skipped" {
+  expect faulty_numbers("\u{feff}\u{feff}halt") == [1]
+  expect faulty_lines("\u{feff}\u{feff}halt")[0].reason.starts_with("`\\u\{feff}halt` ")
+}
+
 test "a reason writes an invisible or look-alike character as its code" {
   for (text, number, part) in [
     ("\u{feff}set r1, 1\n\u{feff}set r2, 2\n", 2, `\u{feff}set`),
