@@ -13,6 +13,9 @@ const sound_names: List<Text> = [
 const unsound_names: List<Text> = ["", "1", "A B", "next", "r1"]
 const all_names = sound_names + unsound_names
 
+// An index into `all_names`.
+type Choice = Int where 0 <= it < all_names.size
+
 fn Line.encoded(self) -> Word {
   match self {
     :branch(minus, zero, plus) => Instruction.branch(1, minus, zero, plus).encode()
@@ -61,8 +64,6 @@ fn Model.listing(self) -> Text {
 
   text
 }
-
-type Choice = Int where 0 <= it <= 16
 
 test "a listing with names, or none, is what the model gives" (
   lines: List<Line>,
