@@ -1,6 +1,8 @@
 // Turns one statement into words, once the addresses of the labels are known.
-import ./instruction { Address, Constant, Instruction, Operand, max_address, max_constant }
-import ./syntax { Line, Mistake, mistake, register }
+import ./instruction {
+  Address, Constant, Instruction, Operand, Register, max_address, max_constant,
+}
+import ./syntax { Expression, Line, Mistake, WrittenOperand, mistake }
 import ./word { Word, max_value }
 
 table Mnemonic    | operand_count: Size {
@@ -51,7 +53,7 @@ pub fn size(line: Line) -> Size {
 
   match line.name() {
     "" => 0
-    "word" => line.untrimmed_operands().size
+    "word" => line.operand_count()
     "space" => space_count(line) catch _ { 0 }
     else => 1
   }
@@ -76,35 +78,32 @@ pub fn words(line: Line, scope: Scope) -> List<Word> fails Mistake {
 }
 
 fn Scope.data_words(self, line: Line) -> List<Word> fails Mistake {
-  operands = line.untrimmed_operands()
+  operands = line.operands()
   if operands.is_empty() { fail mistake("word", "takes one or more values") }
-  if operands.any(text => syntax.trim(text).is_empty()) { fail stray_comma(line) }
 
   List.filled_by(operands.size, index => {
-    if index > 0 { syntax.check_comma(operands[index - 1], operands[index]) }
-    @word(syntax.trim(operands[index]))
+    operand = operands[index]
+    expression = syntax.expression(operand.text)
+    word = Word.of(@value(expression)) else fail too_large(operand.text, "a word", max_value)
+    if operands.get(index + 1) is some(after) { syntax.check_comma(operand, expression, after) }
+    word
   })
 }
 
 fn space_count(line: Line) -> Size fails Mistake {
-  text = exact_operands(line, 1)[0]
+  text = exact_operands(line, 1)[0].text
   syntax.count(text) else fail mistake(text, "isn't a decimal count, from 0 up")
 }
 
-fn exact_operands(line: Line, count: Size) -> List<Str> fails Mistake {
+fn exact_operands(line: Line, count: Size) -> List<WrittenOperand> fails Mistake {
   claim if succeeds { result.size == count }
 
   operands = line.operands()
-  if operands.any(text => text.is_empty()) { fail stray_comma(line) }
   if operands.size != count {
     fail mistake(line.name(), "takes {count.with_noun("operand")}, but has {operands.size}")
   }
 
   operands
-}
-
-fn stray_comma(line: Line) -> Mistake {
-  mistake(line.statement, "has a comma with no operand on one side")
 }
 
 fn Scope.instruction(self, line: Line) -> Instruction fails Mistake {
@@ -133,21 +132,24 @@ fn Scope.instruction(self, line: Line) -> Instruction fails Mistake {
   }
 }
 
-fn Scope.operand(self, text: Str) -> Operand fails Mistake {
-  if syntax.is_like_register(text) { return :register(register(text)) }
+inline fn register(written: WrittenOperand) -> Register fails Mistake {
+  syntax.register(written.text)
+}
+
+fn Scope.operand(self, written: WrittenOperand) -> Operand fails Mistake {
+  text = written.text
+  if syntax.is_like_register(text) { return :register(syntax.register(text)) }
   if text.strip_prefix("-") is some(rest) and syntax.is_like_register(rest) {
-    return :negated(register(rest))
+    return :negated(syntax.register(rest))
   }
 
-  :constant(Constant.of(@value(text)) else fail too_large(text, "a constant", max_constant))
+  value = @value(syntax.expression(text))
+  :constant(Constant.of(value) else fail too_large(text, "a constant", max_constant))
 }
 
-fn Scope.target(self, text: Str) -> Address fails Mistake {
-  Address.of(@value(text)) else fail too_large(text, "a branch address", max_address)
-}
-
-fn Scope.word(self, text: Str) -> Word fails Mistake {
-  Word.of(@value(text)) else fail too_large(text, "a word", max_value)
+fn Scope.target(self, written: WrittenOperand) -> Address fails Mistake {
+  value = @value(syntax.expression(written.text))
+  Address.of(value) else fail too_large(written.text, "a branch address", max_address)
 }
 
 fn too_large(text: Str, place: Str, limit: Size) -> Mistake {
@@ -156,9 +158,9 @@ fn too_large(text: Str, place: Str, limit: Size) -> Mistake {
   mistake(text, "doesn't fit in {place}, which is from -{limit} to {limit}")
 }
 
-fn Scope.value(self, text: Str) -> Int fails Mistake {
-  (position, offset) = match syntax.expression(text) {
-    :number(number) => return number
+fn Scope.value(self, expression: Expression) -> Int fails Mistake {
+  (position, offset) = match expression {
+    :decimal(number) | :ternary(number) => return number
     :next(offset) => (@next, offset)
     :label(name, offset) => {
       (@labels.get(name) else fail mistake(name, "isn't a label that any line defines"), offset)
@@ -168,5 +170,5 @@ fn Scope.value(self, text: Str) -> Int fails Mistake {
   // A program that's too long is reported on one line, and gives no words. So a line that refers to
   // the part that doesn't fit gets a value that fits every place, and isn't blamed as well.
   if not @program_fits and position > max_address { return 0 }
-  position + offset
+  position + (offset else 0)
 }

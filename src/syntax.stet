@@ -89,31 +89,44 @@ proof fn lines_keep_lone_crs(text: [u8]) {
 // The statement's name, which is empty if the line has only a label.
 pub fn Line.name(self) -> Str { @statement.cut_in(blanks).0 }
 
-pub fn Line.operands(self) -> List<Str> {
-  rest = @statement.cut_in(blanks).1 else return []
-  rest.split(',').map(operand => trim(operand))
+// Empty operands count too, so `word 1,,2` has three.
+pub fn Line.operand_count(self) -> Size {
+  rest = @statement.cut_in(blanks).1 else return 0
+  rest.split(',').count()
 }
 
-// Each keeps the blanks between it and its commas.
-pub fn Line.untrimmed_operands(self) -> List<Str> {
+// An operand's text is trimmed, so it also says whether it had blanks on either side.
+pub data WrittenOperand { text: Str, has_blank_before: Bool, has_blank_after: Bool }
+
+pub fn Line.operands(self) -> List<WrittenOperand> fails Mistake {
+  claim if succeeds { result.size == @operand_count() }
+
   rest = @statement.cut_in(blanks).1 else return []
-  rest.split(',').list()
+  var operands = List<WrittenOperand>()
+  operands.reserve(4)  // That's enough for any instruction, and growing the list is slow.
+  for whole in rest.split(',') {
+    start = whole.trim_start_chars(blanks)
+    text = start.trim_end_chars(blanks)
+    if text.is_empty() {
+      fail mistake(@statement, "has a comma with no operand on one side")
+    }
+
+    (has_blank_before, has_blank_after) = (start.size < whole.size, text.size < start.size)
+    operands.push(WrittenOperand { text, has_blank_before, has_blank_after })
+  }
+
+  operands
 }
 
-pub inline fn trim(text: Str) -> Str { text.trim_chars(blanks) }
+inline fn trim(text: Str) -> Str { text.trim_chars(blanks) }
 
 // Refuses a comma that may be inside a number, as in `5,050`, which would otherwise be two values.
-// `before` and `after` are the untrimmed operands on its sides, and `before` is a sound value.
-pub fn check_comma(before: Str, after: Str) fails Mistake {
-  group = after.trim_end_chars(blanks)
-  if group.size != 3 or count(group) is none { return }
-
-  // A value that ends in a digit is decimal or has an offset, unless it's like `%+0` or `t1`.
-  value = before.trim_start_chars(blanks)
-  last = value.bytes.last() else return
-  if last.is_digit() and not value.starts_with("%") and not is_identifier(value) {
+// `value` is what the operand before the comma was read as.
+pub fn check_comma(before: WrittenOperand, value: Expression, after: WrittenOperand) fails Mistake {
+  if before.has_blank_after or after.has_blank_before { return }
+  if value.ends_in_decimal() and after.text.size == 3 and count(after.text) is not none {
     fail mistake(
-      "{value},{group}",
+      "{before.text},{after.text}",
       "could be one value or two, so leave the comma out or put a space after it",
     )
   }
@@ -165,14 +178,25 @@ pub fn register(text: Str) -> Register fails Mistake {
   fail mistake(text, "isn't one of the registers, r-13 to r13")
 }
 
-// A value as it's written. The last two hold an offset.
-pub type Expression = number(Int) | label(Str, Int) | next(Int)
+// A value as it's written. The last two hold an offset if they have one, even if it's `+0`.
+pub type Expression = decimal(Int) | ternary(Int) | label(Str, Offset?) | next(Offset?)
+
+// A `count` with a sign.
+pub type Offset = Int where -(1 << 56) <= it <= 1 << 56
+
+fn Expression.ends_in_decimal(self) -> Bool {
+  match self {
+    :decimal(_) => true
+    :ternary(_) => false
+    :label(_, offset) | :next(offset) => offset is not none
+  }
+}
 
 pub fn expression(text: Str) -> Expression fails Mistake {
-  if decimal(text) is some(number) { return :number(number) }
+  if decimal(text) is some(number) { return :decimal(number) }
   if text.strip_prefix("%") is some(digits) {
     word = Word.parse(digits) else fail mistake(text, "needs 1 to 30 of -, 0 and + after the %")
-    return :number(word.to_int())
+    return :ternary(word.to_int())
   }
 
   if is_like_register(text) { fail mistake(text, "is a register, but a value goes here") }
@@ -184,9 +208,9 @@ pub fn expression(text: Str) -> Expression fails Mistake {
   fail mistake(text, "isn't a number, or a label or `next` with an optional offset")
 }
 
-fn name_and_offset(text: Str) -> (Str, Int)? {
+fn name_and_offset(text: Str) -> (Str, Offset?)? {
   (name, after_sign) = text.cut_in(signs)
-  digits = after_sign else return (name, 0)
-  distance = try count(digits.trim_chars(blanks))
-  (name.trim_chars(blanks), if text[name.size] == '-' { -distance } else { distance })
+  digits = after_sign else return (name, none)
+  distance = try count(trim(digits))
+  (trim(name), if text[name.size] == '-' { -distance } else { distance })
 }

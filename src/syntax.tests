@@ -2,7 +2,7 @@ test "a line is cut into its label, name and operands, whatever blanks surround 
   text = each("a:add r1,r2,b+1", " \ta \t: \tadd \tr1 \t, \tr2 ,\tb+1\t ; c: d, e; f")
   [line] = lines(text) else panic("one line")
   expect line.label == "a" and line.name() == "add"
-  expect line.operands() == ["r1", "r2", "b+1"]
+  expect line.operands().map(operand => operand.text) == ["r1", "r2", "b+1"]
 }
 
 test "lines are numbered from 1, counting those that are left out" {
@@ -51,17 +51,18 @@ test "nothing else is a register" {
 }
 
 test expression {
-  "0"                               => :number(0)
-  "-0"                              => :number(0)
-  "-12"                             => :number(-12)
-  "000000000000000000000000000012"  => :number(12)
-  "%+--"                            => :number(5)
-  "%-"                              => :number(-1)
-  "%++++++++++++++++++++++++++++++" => :number(102_945_566_047_324)
-  "table"                           => :label("table", 0)
+  "0"                               => :decimal(0)
+  "-0"                              => :decimal(0)
+  "-12"                             => :decimal(-12)
+  "000000000000000000000000000012"  => :decimal(12)
+  "%+--"                            => :ternary(5)
+  "%-"                              => :ternary(-1)
+  "%++++++++++++++++++++++++++++++" => :ternary(102_945_566_047_324)
+  "table"                           => :label("table", none)
+  "table+0"                         => :label("table", 0)
   "table+2"                         => :label("table", 2)
   "r1x\t-\t2"                       => :label("r1x", -2)
-  "next"                            => :next(0)
+  "next"                            => :next(none)
   "next - 1"                        => :next(-1)
 }
 

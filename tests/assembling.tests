@@ -142,6 +142,7 @@ test "a number with thousands commas is refused, and the reason says how to mend
     "word 100,200",
     "word 7, 1,000, 8",
     "t: word t+1,000",
+    "t: word t+0,000",
   )
 
   expect faulty_numbers(text) == [1]
