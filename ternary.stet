@@ -76,7 +76,7 @@ pub fn assemble_text(text: Str, at: Address = 0) -> Program fails AssemblyError 
   claim never panics
   claim terminates
 
-  assembler.assemble(text, at)
+  assembler.assemble_text(text, at)
 }
 
 // Lists a packed program as text, one line to a word. It fails just as loading it there would.

@@ -2,7 +2,7 @@
 // second turns each line into words.
 import ./instruction { Address, max_address }
 import ./packing
-import ./statement { Position, Scope, past_the_end }
+import ./statement { Contents, Position, Scope, past_the_end }
 import ./syntax { Line, Mistake, mistake }
 import ./word { Word }
 
@@ -44,7 +44,7 @@ AssemblyError is Shown {
   fn text(self) -> Text { @lines.map(line => "{line}").join("\n") }
 }
 
-pub fn assemble(text: Str, at: Address) -> Program fails AssemblyError {
+pub fn assemble_text(text: Str, at: Address) -> Program fails AssemblyError {
   from_lines(syntax.lines(text), at)
 }
 
@@ -133,16 +133,18 @@ fn from_lines(lines: [Line], at: Address) -> Program fails AssemblyError {
       }
     }
 
-    written = layout.words(line, index) catch problem {
+    contents = layout.checked_contents(line, index) catch problem {
       faulty.push(FaultyLine { number: line.number, reason: problem.reason })
       continue
     }
 
     if faulty.is_empty() {
-      count = layout.positions[index + 1] - at
-      words.extend(written)
-      words.grow_to(count, Word.zero())  // These are the zeros of a `space`.
-      line_numbers.grow_to(count, line.number)
+      match contents {
+        :words(written) => words.extend(written)
+        :zeros(count) => words.grow_by(count, Word.zero())
+      }
+
+      line_numbers.grow_to(words.size, line.number)
     }
   }
 
@@ -178,8 +180,8 @@ fn Layout.new(lines: [Line], at: Address) -> Layout {
   layout
 }
 
-// What `statement.words` gives for a line, if it has no lone CR, a sound label and room too.
-fn Layout.words(self, line: Line, index: Size) -> List<Word> fails Mistake {
+// What `statement.contents` gives for a line, if it has no lone CR, a sound label and room too.
+fn Layout.checked_contents(self, line: Line, index: Size) -> Contents fails Mistake {
   proved require index + 1 < @positions.size and statement.are_positions(@labels)
   proved require if line.label is some(label) { @label_lines.has(label) }
 
@@ -196,12 +198,12 @@ fn Layout.words(self, line: Line, index: Size) -> List<Word> fails Mistake {
 
   (start, next) = (@positions[index], @positions[index + 1])
   program_fits = @positions.last() != past_the_end
-  words = statement.words(line, Scope(@labels, next, program_fits))
+  contents = statement.contents(line, Scope(@labels, next, program_fits))
   if start != past_the_end and next == past_the_end {
     fail mistake(line.statement, "doesn't fit in memory, whose last address is {max_address}")
   }
 
-  words
+  contents
 }
 
 // The rest is for proofs.
@@ -241,8 +243,8 @@ spec fn value_in(line: Line, labels: Map<Text, Int>, next: Int, index: Int) -> I
   opaque
 
   if not (-3280 <= next <= 3281 and statement.are_positions(labels)) { return none }
-  if statement.words(line, Scope(labels, next, program_fits: true)) returns written {
-    if line.name() == "space" { 0 } else { written.get(index)?.value() }
+  if statement.contents(line, Scope(labels, next, program_fits: true)) returns contents {
+    contents.value_at(index)
   } else {
     none
   }

@@ -41,10 +41,6 @@ pub fn Scope.new(labels: Map<Text, Int>, next: Position, program_fits: Bool) -> 
   Scope { labels, next, program_fits }
 }
 
-pub spec fn are_positions(labels: Map<Text, Int>) -> Bool {
-  every _, position in labels { -max_address <= position <= past_the_end }
-}
-
 // How many words a line takes. A faulty one takes what it most likely will when it's mended, and
 // a `word` always takes one for each operand.
 pub fn size(line: Line) -> Size {
@@ -59,21 +55,19 @@ pub fn size(line: Line) -> Size {
   }
 }
 
-// The words that a line spells out. A `space` gives none, since its zeros may not fit in memory.
-pub fn words(line: Line, scope: Scope) -> List<Word> fails Mistake {
+// What a line puts in memory. A `space` is kept as a count, since it may be far too large to make.
+pub type Contents = words(List<Word>) | zeros(Size)
+
+pub fn contents(line: Line, scope: Scope) -> Contents fails Mistake {
   // The two passes agree on how many words a line has.
-  claim if succeeds {
-    result.size == if line.name() == "space" { 0 } else { size(line) }
-  }
+  claim if succeeds { result.size() == size(line) }
+  claim if succeeds { (result is :zeros(_)) == (line.name() == "space") }
 
   match line.name() {
-    "" => []
-    "word" => scope.data_words(line)
-    "space" => {
-      _ = space_count(line)
-      []
-    }
-    else => [scope.instruction(line).encode()]
+    "" => :words([])
+    "word" => :words(scope.data_words(line))
+    "space" => :zeros(space_count(line))
+    else => :words([scope.instruction(line).encode()])
   }
 }
 
@@ -171,4 +165,25 @@ fn Scope.value(self, expression: Expression) -> Int fails Mistake {
   // the part that doesn't fit gets a value that fits every place, and isn't blamed as well.
   if not @program_fits and position > max_address { return 0 }
   position + (offset else 0)
+}
+
+// The rest is for proofs.
+
+pub spec fn are_positions(labels: Map<Text, Int>) -> Bool {
+  every _, position in labels { -max_address <= position <= past_the_end }
+}
+
+pub spec fn Contents.size(self) -> Int {
+  match self {
+    :words(words) => words.size
+    :zeros(count) => count
+  }
+}
+
+// The value of one of its words, or none if it has no such word.
+pub spec fn Contents.value_at(self, index: Int) -> Int? {
+  match self {
+    :words(words) => words.get(index)?.value()
+    :zeros(count) => if 0 <= index < count { 0 } else { none }
+  }
 }

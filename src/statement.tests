@@ -1,13 +1,13 @@
-// The words of a line, where `table` is 40 and `next` is 7.
-fn words_of(text: Str) -> List<Word> fails Mistake {
+// The contents of a line, where `table` is 40 and `next` is 7.
+fn contents_of(text: Str) -> Contents fails Mistake {
   labels = Map<Text, Int>.of_pairs([("table", 40)])
-  words(line_of(text), Scope(labels, next: 7, program_fits: true))
+  contents(line_of(text), Scope(labels, next: 7, program_fits: true))
 }
 
 fn line_of(text: Str) -> Line { Line { number: 1, label: none, statement: text } }
 
 fn reason_for(text: Str) -> Text {
-  _ = words_of(text) catch mistake { return mistake.reason }
+  _ = contents_of(text) catch mistake { return mistake.reason }
   "no mistake"
 }
 
@@ -35,7 +35,7 @@ test "each instruction's operands are in the table's order" {
   ]
 
   for (text, instruction) in cases {
-    expect words_of(text) == [instruction.encode()]
+    expect contents_of(text) == :words([instruction.encode()])
     expect size(line_of(text)) == 1
   }
 }
@@ -52,9 +52,14 @@ test "a value fits its place up to the limit, however it's written, and not beyo
     ("0", "table+9223372036854775807"),
     ("0", "next - 99999999999999999999"),
   ] {
-    expect words_of("{head} {fits}") succeeds
+    expect contents_of("{head} {fits}") succeeds
     expect reason_for("{head} {beyond}").starts_with("`{beyond}` doesn't fit in ")
   }
+}
+
+test "a `space` is a count of zeros, even one that no memory could hold" {
+  count = each(0, 2, 1 << 50)
+  expect contents_of("space {count}") == :zeros(count)
 }
 
 test "a faulty line takes the room that it will when it's mended" {
