@@ -1,9 +1,10 @@
 // Assembles a program from text, in two passes. The first gives every line its place, and the
 // second turns each line into words.
-import ./instruction { Address, max_address }
+import ./instruction { Address }
+import ./layout { Layout }
 import ./packing
-import ./statement { Contents, Position, Scope, past_the_end }
-import ./syntax { Line, Mistake, mistake }
+import ./statement { Contents, Scope }
+import ./syntax { Line, Mistake }
 import ./word { Word }
 
 pub type Program {
@@ -91,6 +92,7 @@ fn from_lines(lines: [Line], at: Address) -> Program fails AssemblyError {
   }
 
   layout = Layout(lines, at)
+  labels = layout.labels()
   var words = List<Word>(), line_numbers = List<Int>(), faulty = List<FaultyLine>()
   for index, line in lines {
     invariant every j in 0..faulty.size {
@@ -115,7 +117,7 @@ fn from_lines(lines: [Line], at: Address) -> Program fails AssemblyError {
 
     invariant if faulty.is_empty() {
       every i in 0..index {
-        if lines[i].label is some(label) { layout.labels.get(label) == layout.positions[i] }
+        if lines[i].label is some(label) { labels.get(label) == layout.positions[i] }
       }
     }
 
@@ -123,17 +125,13 @@ fn from_lines(lines: [Line], at: Address) -> Program fails AssemblyError {
       every i in 0..index {
         every address in layout.positions[i]..layout.positions[i + 1] {
           line_numbers[address - at] == lines[i].number
-            and words[address - at].value() == value_in(
-              lines[i],
-              layout.labels,
-              layout.positions[i + 1],
-              address - layout.positions[i],
-            )
+            and words[address - at].value()
+              == value_in(lines[i], labels, layout.positions[i + 1], address - layout.positions[i])
         }
       }
     }
 
-    contents = layout.checked_contents(line, index) catch problem {
+    contents = assemble_line(line, index, layout, labels) catch problem {
       faulty.push(FaultyLine { number: line.number, reason: problem.reason })
       continue
     }
@@ -149,85 +147,28 @@ fn from_lines(lines: [Line], at: Address) -> Program fails AssemblyError {
   }
 
   if not faulty.is_empty() { fail AssemblyError { lines: faulty } }
-  Program { start: at, bytes: packing.pack(words), labels: layout.labels, line_numbers }
+  Program { start: at, bytes: packing.pack(words), labels, line_numbers }
 }
 
-type Layout {
-  // Where each line begins, and then where the last one ends.
-  positions: List<Position>,
+// A line with several faults is reported for the first that's looked for here.
+fn assemble_line(line: Line, index: Size, layout: Layout, labels: Map<Text, Int>) -> Contents
+    fails Mistake {
+  proved require index + 1 < layout.positions.size and statement.are_positions(labels)
+  proved require if line.label is some(label) { layout.defines(label) }
 
-  // Each label's first definition.
-  labels: Map<Text, Int>,
-  label_lines: Map<Text, Int>,
-}
-
-fn Layout.new(lines: [Line], at: Address) -> Layout {
-  claim result.places(lines, at)
-
-  var layout = Layout { positions: [at], labels: Map(), label_lines: Map() }
-  for index, line in lines {
-    invariant layout.places(lines[..index], at)
-
-    start = layout.positions[index]
-    if line.label is some(label) and not layout.labels.has(label) {
-      layout.labels[label] = start
-      layout.label_lines[label] = line.number
-    }
-
-    layout.positions.push(min(start + statement.size(line), past_the_end))
-  }
-
-  layout
-}
-
-// What `statement.contents` gives for a line, if it has no lone CR, a sound label and room too.
-fn Layout.checked_contents(self, line: Line, index: Size) -> Contents fails Mistake {
-  proved require index + 1 < @positions.size and statement.are_positions(@labels)
-  proved require if line.label is some(label) { @label_lines.has(label) }
-
-  // An editor may show a new line there, which a comment would swallow.
-  if line.has_lone_cr {
-    fail mistake("\r", "has no LF after it, and lines must end in LF or CRLF")
-  }
-
+  line.check_ending()
   if line.label is some(label) {
     syntax.check_label(label)
-    first = @label_lines[label]
-    if first != line.number { fail mistake(label, "is already defined, on line {first}") }
+    layout.check_unique(label, line.number)
   }
 
-  (start, next) = (@positions[index], @positions[index + 1])
-  program_fits = @positions.last() != past_the_end
-  contents = statement.contents(line, Scope(@labels, next, program_fits))
-  if start != past_the_end and next == past_the_end {
-    fail mistake(line.statement, "doesn't fit in memory, whose last address is {max_address}")
-  }
-
+  scope = Scope(labels, layout.positions[index + 1], layout.program_fits())
+  contents = statement.contents(line, scope)
+  layout.check_room(line, index)
   contents
 }
 
 // The rest is for proofs.
-
-spec fn Layout.places(self, lines: [Line], at: Int) -> Bool {
-  @positions.size == lines.size + 1
-    and @positions[0] == at
-    and (every i in 0..lines.size {
-      @positions[i + 1] == min(@positions[i] + statement.size(lines[i]), past_the_end)
-    })
-    and (every j in 0..=lines.size {
-      every i in 0..=j { @positions[i] <= @positions[j] }
-    })
-    and (every line in lines {
-      if line.label is some(label) { @labels.has(label) }
-    })
-    and every label, address in @labels {
-      any i in 0..lines.size {
-        lines[i].label == label
-          and address == @positions[i]
-          and @label_lines.get(label) == lines[i].number
-      }
-    }
-}
 
 // Where a line's words begin: after those of all the lines before it.
 spec fn address_of(lines: [Line], at: Int, index: Int) -> Int {

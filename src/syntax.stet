@@ -86,6 +86,13 @@ proof fn lines_keep_lone_crs(text: [u8]) {
   if end < text.size { lines_keep_lone_crs(text[end + 1..]) }
 }
 
+// An editor may show a new line at a lone CR, which a comment would swallow.
+pub fn Line.check_ending(self) fails Mistake {
+  if @has_lone_cr {
+    fail mistake("\r", "has no LF after it, and lines must end in LF or CRLF")
+  }
+}
+
 // The statement's name, which is empty if the line has only a label.
 pub fn Line.name(self) -> Str { @statement.cut_in(blanks).0 }
 
