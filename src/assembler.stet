@@ -51,40 +51,9 @@ pub fn assemble_text(text: Str, at: Address) -> Program fails AssemblyError {
 
 fn from_lines(lines: [Line], at: Address) -> Program fails AssemblyError {
   proved require syntax.are_in_order(lines)
-
-  // Nothing is added to the lines' words.
-  claim if succeeds {
-    result.start == at and result.bytes.size == 6 * (address_of(lines, at, lines.size) - at)
-  }
-
-  // Every label is at its line's address, and there are no others.
-  claim if succeeds {
-    every i in 0..lines.size {
-      if lines[i].label is some(label) { result.labels.get(label) == address_of(lines, at, i) }
-    }
-  }
-
-  claim if succeeds {
-    every label, _ in result.labels {
-      any line in lines { line.label == label }
-    }
-  }
-
-  // Each address holds its line's word, worked out from those labels, and is traced to that line.
-  claim if succeeds {
-    every i in 0..lines.size {
-      every address in address_of(lines, at, i)..address_of(lines, at, i + 1) {
-        result.line_at(address) == lines[i].number
-          and packing.packed_value(result.bytes, address - at) == value_in(
-            lines[i],
-            result.labels,
-            address_of(lines, at, i + 1),
-            address - address_of(lines, at, i),
-          )
-      }
-    }
-  }
-
+  claim if succeeds { result.start == at and result.has_size_of(lines) }
+  claim if succeeds { result.has_labels_of(lines) }
+  claim if succeeds { result.has_words_of(lines) }
   claim if succeeds { lines.all(line => not line.has_lone_cr) }
   claim if fails error { error.is_in_order() }
   claim if fails error {
@@ -93,61 +62,31 @@ fn from_lines(lines: [Line], at: Address) -> Program fails AssemblyError {
 
   layout = Layout(lines, at)
   labels = layout.labels()
-  var words = List<Word>(), line_numbers = List<Int>(), faulty = List<FaultyLine>()
+  var output = Output {}, faulty = List<FaultyLine>()
   for index, line in lines {
-    invariant every j in 0..faulty.size {
-      every i in 0..j { faulty[i].number < faulty[j].number }
-    }
+    // Only the lines that are done have been reported.
+    invariant are_reports_before(faulty, lines, index)
 
-    invariant every each in faulty { syntax.is_legible(each.reason) }
-    invariant every each in faulty { index > 0 and 1 <= each.number <= lines[index - 1].number }
-    invariant if faulty.is_empty() {
-      every i in 0..index { not lines[i].has_lone_cr }
-    }
-
-    invariant if faulty.is_empty() {
-      layout.positions[index] <= 3281
-        and words.size == layout.positions[index] - at
-        and line_numbers.size == words.size
-    }
-
-    invariant if faulty.is_empty() {
-      every i in 0..=index { layout.positions[i] == address_of(lines, at, i) }
-    }
-
-    invariant if faulty.is_empty() {
-      every i in 0..index {
-        if lines[i].label is some(label) { labels.get(label) == layout.positions[i] }
-      }
-    }
-
-    invariant if faulty.is_empty() and layout.positions[lines.size] <= 3281 {
-      every i in 0..index {
-        every address in layout.positions[i]..layout.positions[i + 1] {
-          line_numbers[address - at] == lines[i].number
-            and words[address - at].value()
-              == value_in(lines[i], labels, layout.positions[i + 1], address - layout.positions[i])
-        }
-      }
-    }
+    // Until one is faulty, they're all sound, and the output has just their words.
+    invariant if faulty.is_empty() { are_sound_before(lines, index, layout, labels) }
+    invariant if faulty.is_empty() { output.has_words_before(lines, index, layout, labels) }
 
     contents = assemble_line(line, index, layout, labels) catch problem {
       faulty.push(FaultyLine { number: line.number, reason: problem.reason })
       continue
     }
 
-    if faulty.is_empty() {
-      match contents {
-        :words(written) => words.extend(written)
-        :zeros(count) => words.grow_by(count, Word.zero())
-      }
-
-      line_numbers.grow_to(words.size, line.number)
-    }
+    // After a fault there will be no program, and what follows may not fit in memory.
+    if faulty.is_empty() { output.add(contents, line.number) }
   }
 
   if not faulty.is_empty() { fail AssemblyError { lines: faulty } }
-  Program { start: at, bytes: packing.pack(words), labels, line_numbers }
+  Program {
+    start: at,
+    bytes: packing.pack(output.words),
+    labels,
+    line_numbers: output.line_numbers,
+  }
 }
 
 // A line with several faults is reported for the first that's looked for here.
@@ -168,7 +107,49 @@ fn assemble_line(line: Line, index: Size, layout: Layout, labels: Map<Text, Int>
   contents
 }
 
+// The words so far, and the line that each came from.
+type Output { words: List<Word> = [], line_numbers: List<Int> = [] }
+
+fn Output.add(edit self, contents: Contents, line_number: Int) {
+  match contents {
+    :words(words) => @words.extend(words)
+    :zeros(count) => @words.grow_by(count, Word.zero())
+  }
+
+  @line_numbers.grow_to(@words.size, line_number)
+}
+
 // The rest is for proofs.
+
+// Nothing is added to the lines' words.
+spec fn Program.has_size_of(self, lines: [Line]) -> Bool {
+  @bytes.size == 6 * (address_of(lines, @start, lines.size) - @start)
+}
+
+// Every label is at its line's address, and there are no others.
+spec fn Program.has_labels_of(self, lines: [Line]) -> Bool {
+  (every i in 0..lines.size {
+    if lines[i].label is some(label) { @labels.get(label) == address_of(lines, @start, i) }
+  })
+    and every label, _ in @labels {
+      any line in lines { line.label == label }
+    }
+}
+
+// Each address holds its line's word, worked out from those labels, and is traced to that line.
+spec fn Program.has_words_of(self, lines: [Line]) -> Bool {
+  every i in 0..lines.size {
+    every address in address_of(lines, @start, i)..address_of(lines, @start, i + 1) {
+      @line_at(address) == lines[i].number
+        and packing.packed_value(@bytes, address - @start) == value_in(
+          lines[i],
+          @labels,
+          address_of(lines, @start, i + 1),
+          address - address_of(lines, @start, i),
+        )
+    }
+  }
+}
 
 // Where a line's words begin: after those of all the lines before it.
 spec fn address_of(lines: [Line], at: Int, index: Int) -> Int {
@@ -195,4 +176,56 @@ pub spec fn AssemblyError.is_in_order(self) -> Bool {
   @lines.size > 0 and every j in 0..@lines.size {
     @lines[j].number >= 1 and every i in 0..j { @lines[i].number < @lines[j].number }
   }
+}
+
+// These three describe the loop in `from_lines`, once the lines before `end` are done.
+
+// The reports are in order and legible, and none is of a later line.
+spec fn are_reports_before(faulty: [FaultyLine], lines: [Line], end: Int) -> Bool {
+  (every j in 0..faulty.size {
+    every i in 0..j { faulty[i].number < faulty[j].number }
+  })
+    and every each in faulty {
+      syntax.is_legible(each.reason)
+        and 0 < end <= lines.size
+        and 1 <= each.number <= lines[end - 1].number
+    }
+}
+
+// The lines fit in memory, so their positions are their true addresses. None has a lone CR, or a
+// label that's at another line's address.
+spec fn are_sound_before(lines: [Line], end: Int, layout: Layout, labels: Map<Text, Int>) -> Bool {
+  0 <= end <= lines.size < layout.positions.size
+    and layout.positions[end] <= 3281
+    and (every i in 0..=end {
+      layout.positions[i] == address_of(lines, layout.positions[0], i)
+    })
+    and (every i in 0..end { not lines[i].has_lone_cr })
+    and every i in 0..end {
+      if lines[i].label is some(label) { labels.get(label) == layout.positions[i] }
+    }
+}
+
+// It has a word for each of the lines' addresses. They're only the right words if the whole program
+// fits, since a line that refers past the end gets a stand-in value.
+spec fn Output.has_words_before(
+  self,
+  lines: [Line],
+  end: Int,
+  layout: Layout,
+  labels: Map<Text, Int>,
+) -> Bool {
+  positions = layout.positions
+  0 <= end <= lines.size < positions.size
+    and @words.size == positions[end] - positions[0]
+    and @line_numbers.size == @words.size
+    and if positions[lines.size] <= 3281 {
+      every i in 0..end {
+        every address in positions[i]..positions[i + 1] {
+          @line_numbers.get(address - positions[0]) == lines[i].number
+            and @words.get(address - positions[0]) is some(word)
+            and word.value() == value_in(lines[i], labels, positions[i + 1], address - positions[i])
+        }
+      }
+    }
 }
