@@ -15,6 +15,19 @@ pub const max_address = 3280
 pub const max_constant = 1_743_392_200
 pub const operand_size = 20
 
+// The fields above. A number in one adds `weight` times itself to the word's value. That's 3 to the
+// power `start`, and has a column so that it's worked out at build time.
+table Field | start: Size | size: Size   | weight: Int {
+  opcode    | 27          | 3            | 3.pow(27)
+  a         | 24          | 3            | 3.pow(24)
+  b         | 21          | 3            | 3.pow(21)
+  mode      | 20          | 1            | 3.pow(20)
+  operand   | 0           | operand_size | 1
+  if_minus  | 16          | 8            | 3.pow(16)
+  if_zero   | 8           | 8            | 3.pow(8)
+  if_plus   | 0           | 8            | 1
+}
+
 // Each of these is all that its field can hold, in 3, 8 and 20 digits.
 pub type Register = Int where -max_register <= it <= max_register
 pub type Address = Int where -max_address <= it <= max_address
@@ -45,70 +58,89 @@ pub type Instruction =
   | jump(Operand)  // Goes to x
   | call(Register, Operand)  // Goes to x, with the next instruction's address in a
 
+// These are in order and have no gaps, which `numbered` relies on.
+table Opcode      | number: Int {
+  call            | -5
+  jump            | -4
+  branch          | -3
+  store           | -2
+  load            | -1
+  halt            | 0
+  set             | 1
+  add             | 2
+  add_with_carry  | 3
+  read_carry      | 4
+  compare         | 5
+  multiply        | 6
+  multiply_high   | 7
+  shift           | 8
+  min_digits      | 9
+  max_digits      | 10
+  add_digits      | 11
+  multiply_digits | 12
+}
+
+inline fn Opcode.numbered(number: Int) -> Opcode? { Opcode.all.get(number - Opcode.call.number) }
+
 pub fn Instruction.encode(self) -> Word {
   match self {
     :halt => Word.zero()
-    :set(a, x) => with_operand(1, a, 0, x)
-    :add(a, b, x) => with_operand(2, a, b, x)
-    :add_with_carry(a, b, x) => with_operand(3, a, b, x)
-    :read_carry(a) => with_operand(4, a, 0, :constant(0))
-    :compare(a, b, x) => with_operand(5, a, b, x)
-    :multiply(a, b, x) => with_operand(6, a, b, x)
-    :multiply_high(a, b, x) => with_operand(7, a, b, x)
-    :shift(a, b, x) => with_operand(8, a, b, x)
-    :min_digits(a, b, x) => with_operand(9, a, b, x)
-    :max_digits(a, b, x) => with_operand(10, a, b, x)
-    :add_digits(a, b, x) => with_operand(11, a, b, x)
-    :multiply_digits(a, b, x) => with_operand(12, a, b, x)
-    :load(a, b, x) => with_operand(-1, a, b, x)
-    :store(a, b, x) => with_operand(-2, a, b, x)
-    :branch(a, minus, zero, plus) => with_targets(a, minus, zero, plus)
-    :jump(x) => with_operand(-4, 0, 0, x)
-    :call(a, x) => with_operand(-5, a, 0, x)
+    :set(a, x) => with_operand(:set, a, 0, x)
+    :add(a, b, x) => with_operand(:add, a, b, x)
+    :add_with_carry(a, b, x) => with_operand(:add_with_carry, a, b, x)
+    :read_carry(a) => with_operand(:read_carry, a, 0, :constant(0))
+    :compare(a, b, x) => with_operand(:compare, a, b, x)
+    :multiply(a, b, x) => with_operand(:multiply, a, b, x)
+    :multiply_high(a, b, x) => with_operand(:multiply_high, a, b, x)
+    :shift(a, b, x) => with_operand(:shift, a, b, x)
+    :min_digits(a, b, x) => with_operand(:min_digits, a, b, x)
+    :max_digits(a, b, x) => with_operand(:max_digits, a, b, x)
+    :add_digits(a, b, x) => with_operand(:add_digits, a, b, x)
+    :multiply_digits(a, b, x) => with_operand(:multiply_digits, a, b, x)
+    :load(a, b, x) => with_operand(:load, a, b, x)
+    :store(a, b, x) => with_operand(:store, a, b, x)
+    :branch(a, minus, zero, plus) => with_targets(:branch, a, minus, zero, plus)
+    :jump(x) => with_operand(:jump, 0, 0, x)
+    :call(a, x) => with_operand(:call, a, 0, x)
   }
 }
 
 // Returns none if no instruction has this word.
 pub fn Instruction.decode(word: Word) -> Instruction? {
-  opcode = field(word, 27, 3)
-  a = Register(field(word, 24, 3))
-  if opcode == -3 {
-    return :branch(a, target(word, 16), target(word, 8), target(word, 0))
+  opcode = try Opcode.numbered(field(word, :opcode))
+  a = Register(field(word, :a))
+  if opcode == :branch {
+    return :branch(a, field(word, :if_minus), field(word, :if_zero), field(word, :if_plus))
   }
 
-  b = Register(field(word, 21, 3))
+  b = Register(field(word, :b))
   x = try operand_of(word)
   match opcode {
-    0 if word == Word.zero() => :halt
-    1 if b == 0 => :set(a, x)
-    2 => :add(a, b, x)
-    3 => :add_with_carry(a, b, x)
-    4 if b == 0 and x is :constant(0) => :read_carry(a)
-    5 => :compare(a, b, x)
-    6 => :multiply(a, b, x)
-    7 => :multiply_high(a, b, x)
-    8 => :shift(a, b, x)
-    9 => :min_digits(a, b, x)
-    10 => :max_digits(a, b, x)
-    11 => :add_digits(a, b, x)
-    12 => :multiply_digits(a, b, x)
-    -1 => :load(a, b, x)
-    -2 => :store(a, b, x)
-    -4 if a == 0 and b == 0 => :jump(x)
-    -5 if b == 0 => :call(a, x)
+    :halt if word == Word.zero() => :halt
+    :set if b == 0 => :set(a, x)
+    :add => :add(a, b, x)
+    :add_with_carry => :add_with_carry(a, b, x)
+    :read_carry if b == 0 and x is :constant(0) => :read_carry(a)
+    :compare => :compare(a, b, x)
+    :multiply => :multiply(a, b, x)
+    :multiply_high => :multiply_high(a, b, x)
+    :shift => :shift(a, b, x)
+    :min_digits => :min_digits(a, b, x)
+    :max_digits => :max_digits(a, b, x)
+    :add_digits => :add_digits(a, b, x)
+    :multiply_digits => :multiply_digits(a, b, x)
+    :load => :load(a, b, x)
+    :store => :store(a, b, x)
+    :jump if a == 0 and b == 0 => :jump(x)
+    :call if b == 0 => :call(a, x)
     else => none
   }
 }
 
-type Opcode = Int where -13 <= it <= 13
-
-// `rest` is the value of the 24 digits below a.
-inline fn with_opcode(opcode: Opcode, a: Register, rest: Int) -> Word {
-  Word((opcode * 27 + a) * 282_429_536_481 + rest)
-}
-
 fn with_operand(opcode: Opcode, a: Register, b: Register, x: Operand) -> Word {
-  claim field(result, 27, 3) == opcode and field(result, 24, 3) == a and field(result, 21, 3) == b
+  claim field(result, :opcode) == opcode.number
+    and field(result, :a) == a
+    and field(result, :b) == b
   claim operand_of(result) == x
 
   (mode, number) = match x {
@@ -117,38 +149,39 @@ fn with_operand(opcode: Opcode, a: Register, b: Register, x: Operand) -> Word {
     :negated(register) => (-1, register)
   }
 
-  word = with_opcode(opcode, a, (b * 3 + mode) * 3_486_784_401 + number)
+  rest = placed(b, :b) + placed(mode, :mode) + placed(number, :operand)
+  word = Word(placed(opcode.number, :opcode) + placed(a, :a) + rest)
   proof fields_add_up(word)
   word
 }
 
-fn with_targets(a: Register, minus: Address, zero: Address, plus: Address) -> Word {
-  claim field(result, 27, 3) == -3 and field(result, 24, 3) == a
-  claim field(result, 16, 8) == minus
-    and field(result, 8, 8) == zero
-    and field(result, 0, 8) == plus
+fn with_targets(opcode: Opcode, a: Register, minus: Address, zero: Address, plus: Address) -> Word {
+  claim field(result, :opcode) == opcode.number and field(result, :a) == a
+  claim field(result, :if_minus) == minus
+    and field(result, :if_zero) == zero
+    and field(result, :if_plus) == plus
 
-  word = with_opcode(-3, a, (minus * 6561 + zero) * 6561 + plus)
+  rest = placed(minus, :if_minus) + placed(zero, :if_zero) + placed(plus, :if_plus)
+  word = Word(placed(opcode.number, :opcode) + placed(a, :a) + rest)
   proof fields_add_up(word)
   word
 }
 
 fn operand_of(word: Word) -> Operand? {
-  number = field(word, 0, operand_size)
-  match word.digit(operand_size) {
+  number = field(word, :operand)
+  match word.digit(Field.mode.start) {
     0 => :constant(number)
     1 => :register(try Register.of(number))
     else => :negated(try Register.of(number))
   }
 }
 
-fn target(word: Word, start: Size) -> Address { field(word, start, 8) }
+inline fn placed(number: Int, which: Field) -> Int { number * which.weight }
 
-inline fn field(word: Word, start: Size, size: Int) -> Int {
-  proved require 0 <= size <= 30
+inline fn field(word: Word, which: Field) -> Int {
   claim never panics
 
-  word.shift_right(start).low_digits(size).to_int()
+  word.shift_right(which.start).low_digits(which.size).to_int()
 }
 
 // The rest is for proofs.
@@ -174,7 +207,7 @@ pub proof fn constant_is_low_digits(word: Word) {
     word.low_digits(operand_size) == Word(number)
   }
 
-  value_decides_digits(word.low_digits(operand_size), Word(field(word, 0, operand_size)))
+  value_decides_digits(word.low_digits(operand_size), Word(field(word, :operand)))
 }
 
 pub spec fn Instruction.operand(self) -> Operand? {
@@ -190,27 +223,30 @@ pub spec fn Instruction.operand(self) -> Operand? {
 
 // A word is the sum of its fields, in either layout, and each is within its range.
 proof fn fields_add_up(word: Word) {
-  spec head = (field(word, 27, 3) * 27 + field(word, 24, 3)) * 3.power(24)
+  spec head = field(word, :opcode) * 3.power(27) + field(word, :a) * 3.power(24)
   claim word.value()
-    == head + (field(word, 21, 3) * 3 + word.digit(20)) * 3.power(20) + field(word, 0, 20)
+    == head + field(word, :b) * 3.power(21) + word.digit(20) * 3.power(20) + field(word, :operand)
   claim word.value()
-    == head + (field(word, 16, 8) * 6561 + field(word, 8, 8)) * 6561 + field(word, 0, 8)
-  claim field(word, 27, 3).abs() <= 13
-    and field(word, 24, 3).abs() <= 13
-    and field(word, 21, 3).abs() <= 13
-  claim field(word, 16, 8).abs() <= 3280
-    and field(word, 8, 8).abs() <= 3280
-    and field(word, 0, 8).abs() <= 3280
-  claim field(word, 0, 20).abs() <= max_constant
+    == head
+      + field(word, :if_minus) * 3.power(16)
+      + field(word, :if_zero) * 3.power(8)
+      + field(word, :if_plus)
+  claim field(word, :opcode).abs() <= 13
+    and field(word, :a).abs() <= 13
+    and field(word, :b).abs() <= 13
+  claim field(word, :if_minus).abs() <= 3280
+    and field(word, :if_zero).abs() <= 3280
+    and field(word, :if_plus).abs() <= 3280
+  claim field(word, :operand).abs() <= max_constant
 
-  field_splits(word, 27, 3)
-  field_splits(word, 24, 3)
-  field_splits(word, 21, 3)
-  field_splits(word, 20, 1)
-  field_splits(word, 0, 20)
-  prove field(word, 20, 1) == word.digit(20)
+  field_splits(word, Field.opcode.start, Field.opcode.size)
+  field_splits(word, Field.a.start, Field.a.size)
+  field_splits(word, Field.b.start, Field.b.size)
+  field_splits(word, Field.mode.start, Field.mode.size)
+  field_splits(word, Field.operand.start, Field.operand.size)
+  prove field(word, :mode) == word.digit(20)
 
-  field_splits(word, 16, 8)
-  field_splits(word, 8, 8)
-  field_splits(word, 0, 8)
+  field_splits(word, Field.if_minus.start, Field.if_minus.size)
+  field_splits(word, Field.if_zero.start, Field.if_zero.size)
+  field_splits(word, Field.if_plus.start, Field.if_plus.size)
 }
