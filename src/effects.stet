@@ -71,8 +71,7 @@ pub spec fn cycles(instruction: Instruction) -> Int {
   }
 }
 
-// The register that an instruction writes.
-spec fn destination(instruction: Instruction) -> Register? {
+spec fn written_register(instruction: Instruction) -> Register? {
   match instruction {
     :halt | :store(_, _, _) | :branch(_, _, _, _) | :jump(_) => none
     :set(a, _) | :read_carry(a) | :call(a, _) | :load(a, _, _) => a
@@ -89,7 +88,7 @@ pub spec fn keeps_other_registers(
   after: Machine,
 ) -> Bool {
   every register: Register {
-    destination(instruction) == some(register)
+    written_register(instruction) == some(register)
       or after.register(register) == before.register(register)
   }
 }
@@ -103,9 +102,9 @@ pub spec fn next_word(machine: Machine, instruction: Instruction, at: Address) -
   }
 }
 
-// Whether the destination holds what it should, and after an addition, the carry too.
+// Whether the written register holds what it should, and after an addition, the carry too.
 pub spec fn has_result(before: Machine, instruction: Instruction, after: Machine) -> Bool {
-  a = destination(instruction) else return true
+  a = written_register(instruction) else return true
   answer = value(after, a)
   digits = after.register(a)
   match instruction {

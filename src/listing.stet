@@ -138,8 +138,8 @@ fn statement(word: Word, labels: Labels) -> Text {
     :branch(a, minus, zero, plus) => {
       "branch r{a}, {target_text(minus, labels)}, {target_text(zero, labels)}, {target_text(plus, labels)}"
     }
-    :jump(x) => "jump {destination(x, labels)}"
-    :call(a, x) => "call r{a}, {destination(x, labels)}"
+    :jump(x) => "jump {jump_operand(x, labels)}"
+    :call(a, x) => "call r{a}, {jump_operand(x, labels)}"
   }
 }
 
@@ -151,7 +151,8 @@ fn operand(x: Operand) -> Text {
   }
 }
 
-fn destination(x: Operand, labels: Labels) -> Text {
+// The x of a jump or a call, which is a target if it's a constant.
+fn jump_operand(x: Operand, labels: Labels) -> Text {
   if x is :constant(address) { target_text(address, labels) } else { operand(x) }
 }
 

@@ -120,7 +120,12 @@ fn Scope.instruction(self, line: Line) -> Instruction fails Mistake {
     :multiply_digits => :multiply_digits(register(args[0]), register(args[1]), @operand(args[2]))
     :load => :load(register(args[0]), register(args[1]), @operand(args[2]))
     :store => :store(register(args[0]), register(args[1]), @operand(args[2]))
-    :branch => :branch(register(args[0]), @target(args[1]), @target(args[2]), @target(args[3]))
+    :branch => :branch(
+      register(args[0]),
+      @branch_address(args[1]),
+      @branch_address(args[2]),
+      @branch_address(args[3]),
+    )
     :jump => :jump(@operand(args[0]))
     :call => :call(register(args[0]), @operand(args[1]))
   }
@@ -141,7 +146,7 @@ fn Scope.operand(self, written: WrittenOperand) -> Operand fails Mistake {
   :constant(Constant.of(value) else fail too_large(text, "a constant", max_constant))
 }
 
-fn Scope.target(self, written: WrittenOperand) -> Address fails Mistake {
+fn Scope.branch_address(self, written: WrittenOperand) -> Address fails Mistake {
   value = @value(syntax.expression(written.text))
   Address.of(value) else fail too_large(written.text, "a branch address", max_address)
 }
