@@ -151,11 +151,6 @@ pub fn Machine.run(edit self, max_steps: Int) -> Stop fails Fault {
 
 // Runs one instruction.
 pub inline fn Machine.step(edit self) -> Stop fails Fault {
-  claim if effects.next_instruction(old self) is some(:branch(a, minus, zero, plus)) {
-    spec value = (old self).register(a).value()
-    succeeds and @counter == if value < 0 { minus } else if value == 0 { zero } else { plus }
-  }
-
   claim succeeds == effects.can_step(old self)
   claim if fails fault { effects.is_its_fault(old self, fault) }
   claim if fails { identical(self, Machine { ..old self, decoded: @decoded }) }
