@@ -38,7 +38,7 @@ def texts():
     yield "\x1b" * SIZE
 
 
-subprocess.run(["stet", "build", "bench/memory.stet", "-o", PROGRAM], check=True)
+subprocess.run(["stet", "build", "slow/memory.stet", "-o", PROGRAM], check=True)
 results = [
     check("assembling", texts(), figure(r"10 MB took at most .*? and ([\d,]+) MB")),
     check("printing too", texts(), figure(r"took up to ([\d,]+) MB in all"), "show"),
