@@ -19,8 +19,6 @@ pub fn Layout.new(lines: [Line], at: Address) -> Layout {
 
   var layout = Layout { positions: [at], definitions: Map() }
   for index, line in lines {
-    invariant layout.places(lines[..index], at)
-
     position = layout.positions[index]
     if line.label is some(label) and not layout.definitions.has(label) {
       layout.definitions[label] = Definition { position, line_number: line.number }

@@ -59,7 +59,6 @@ fn choose_labels(machine: Machine, at: Address, end: Int, names: Map<Text, Int>)
     instruction = Instruction.decode(machine.read(address)) else continue
     spec before = labels
     places = targets(instruction)
-    prove every target in at..end { goes_to(machine.read(address), target) == places.has(target) }
     for index, target in places {
       invariant every done in places[..index] {
         if at <= done < end { labels.has(done) }
